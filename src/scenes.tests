@@ -1,0 +1,22 @@
+// Helpers for tests that run the real server on a simulated network, disk and clock.
+import json
+import server/scenarios { Reply, TestClient, anonymous, as_user }
+import ./main
+
+pub fn with_server(scene: fn()) {
+  scenarios.run(
+    main.main,
+    settings: ["MASTER_NAME=master", "MASTER_PASSWORD=master password"],
+    scene,
+  )
+}
+
+pub fn log_in(name: Str) -> TestClient {
+  login = json.object().put("name", name).put("password", "{name} password").finish()
+  as_user(name).with_login(anonymous().post("/login", login))
+}
+
+pub fn put_shape(master: TestClient, name: Str, pieces_per_tile: Int, rate: Int) -> Reply {
+  form = json.object().put("pieces_per_tile", pieces_per_tile).put("rate_centimes", rate)
+  master.put("/shapes/{name}", form.finish())
+}

@@ -1,0 +1,23 @@
+// The shapes that the workshop cuts, and what it pays for each.
+import json { Json }
+import server/http { Request, Response, Staff }
+import server/verbs { Verbs }
+import ./names { Name }
+import ./state { database, PiecesPerTile, Rate, Shape }
+
+pub fn add_routes(edit router: http.Router<Text>) { router.write("PUT /shapes/:name", save) }
+
+data ShapeForm is Json { pieces_per_tile: PiecesPerTile, rate_centimes: Rate }
+data ShapeView is Json { name: Text, pieces_per_tile: Int, rate_centimes: Int }
+
+fn view(name: Str, shape: Shape) -> ShapeView {
+  ShapeView { name, pieces_per_tile: shape.pieces_per_tile, rate_centimes: shape.rate }
+}
+
+fn save(master: Staff<Text>, request: Request, name: Name, form: ShapeForm) -> Response {
+  database.write(request, master, (state, _) => {
+    shape = Shape { pieces_per_tile: form.pieces_per_tile, rate: form.rate_centimes }
+    state.shapes.put(name, shape)
+    http.json_of(200, view(name, shape))
+  })
+}

@@ -12,12 +12,14 @@ import server/saved_state
 import ./accounts
 import ./shapes
 import ./state { database }
+import ./workers
 
 const master_role = 1
 
 fn add_routes(edit router: http.Router<Text>) {
   accounts.add_routes(edit router)
   shapes.add_routes(edit router)
+  workers.add_routes(edit router)
   router.health("/healthz", () => true)
 }
 

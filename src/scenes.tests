@@ -20,3 +20,12 @@ pub fn put_shape(master: TestClient, name: Str, pieces_per_tile: Int, rate: Int)
   form = json.object().put("pieces_per_tile", pieces_per_tile).put("rate_centimes", rate)
   master.put("/shapes/{name}", form.finish())
 }
+
+pub fn id_of(worker: TestClient) -> Text { worker.get("/me").text_at("id") }
+
+// `trades` is a JSON object.
+pub fn hire(master: TestClient, name: Str, trades: Str) -> TestClient {
+  form = "\{\"name\":\"{name}\",\"password\":\"{name} password\",\"trades\":{trades}}"
+  expect master.post("/workers", form).status() == 201
+  log_in(name)
+}

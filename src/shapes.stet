@@ -1,17 +1,29 @@
 // The shapes that the workshop cuts, and what it pays for each.
 import json { Json }
-import server/http { Request, Response, Staff }
+import server/http { Request, Response, SignedIn, Staff }
 import server/verbs { Verbs }
 import ./names { Name }
+import ./pages { Page, Paging }
 import ./state { database, PiecesPerTile, Rate, Shape }
 
-pub fn add_routes(edit router: http.Router<Text>) { router.write("PUT /shapes/:name", save) }
+pub fn add_routes(edit router: http.Router<Text>) {
+  router.read("GET /shapes", list)
+  router.write("PUT /shapes/:name", save)
+}
 
 data ShapeForm is Json { pieces_per_tile: PiecesPerTile, rate_centimes: Rate }
 data ShapeView is Json { name: Text, pieces_per_tile: Int, rate_centimes: Int }
 
 fn view(name: Str, shape: Shape) -> ShapeView {
   ShapeView { name, pieces_per_tile: shape.pieces_per_tile, rate_centimes: shape.rate }
+}
+
+fn list(_: SignedIn<Text>, request: Request, paging: Paging) -> Page<ShapeView> {
+  database.read(request, state => {
+    pages.of(
+      state.shapes.all().page(paging.cursor, paging.limit, (name, shape) => view(name, shape))
+    )
+  })
 }
 
 fn save(master: Staff<Text>, request: Request, name: Name, form: ShapeForm) -> Response {

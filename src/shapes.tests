@@ -19,3 +19,14 @@ test "a shape needs a plain name, some pieces per tile and a rate that isn't neg
     expect put_shape(master, "star", 4, -1).status() == 400
   })
 }
+
+test "shapes are listed a page at a time" {
+  with_server(() => {
+    master = log_in("master")
+    for name in ["star", "kite", "square"] { _ = put_shape(master, name, 4, 50) }
+    first = master.get("/shapes?limit=2")
+    expect first.text_at("items.0.name") == "kite" and first.int_at("items.size") == 2
+    last = master.get("/shapes?limit=2&cursor={first.text_at("next")}")
+    expect last.text_at("items.0.name") == "star" and last.json_at("next") == "null"
+  })
+}

@@ -1,6 +1,8 @@
 // The stored data, and the rules that every change to it has to follow.
+import json { Json }
 import server/saved_state { Tx }
 import server/store
+import ./names { Name }
 
 pub type PiecesPerTile = Int where 1 <= it <= 1_000
 
@@ -9,8 +11,26 @@ pub type Rate = Int where 0 <= it <= 1_000_000
 
 pub data Shape { pieces_per_tile: PiecesPerTile, rate: Rate }
 
+pub type Skills = List<Name> where it.size <= 500
+pub type Breakage = Int where 0 <= it <= 90  // in percent
+pub type BatchLimit = Int where 1 <= it <= 100_000
+
+// One person may have several trades. Anyone with a skill is a cutter.
+pub data Trades {
+  skills: Skills = [],  // the shapes that they may cut
+  starting_breakage_percent: Breakage = 10,
+  max_batch_pieces: BatchLimit = 200,
+  is_checker: Bool = false,
+  is_setter: Bool = false,
+}
+
+pub Trades is Json
+
+pub data Worker { name: Text, trades: Trades, is_dismissed: Bool = false }
+
 pub type State {
-  pub shapes: store.Table<Text, Shape> = store.Table(),  // by name
+  pub shapes: store.Table<Text, Shape> = store.Table(),    // by name
+  pub workers: store.Table<Text, Worker> = store.Table(),  // by account id
 }
 
 pub State is store.Tables
@@ -22,9 +42,13 @@ pub State is saved_state.Stored {
 
   fn rules(before: State, after: State, edit tx: Tx) {
     // A new table won't compile until it's listed here. Give it a rule, or write `name: _`.
-    State { shapes } = after
+    State { shapes, workers } = after
 
     shapes_stay = shapes.all_changes(before.shapes, (_, _, shape) => shape is not none)
     tx.guard_rule("a shape is never removed", shapes_stay)
+
+    // Someone who has left may still be owed pay.
+    workers_stay = workers.all_changes(before.workers, (_, _, worker) => worker is not none)
+    tx.guard_rule("a worker is never removed", workers_stay)
   }
 }

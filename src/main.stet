@@ -10,6 +10,7 @@ import server/http
 import server/members
 import server/saved_state
 import ./accounts
+import ./motifs
 import ./shapes
 import ./state { database }
 import ./workers
@@ -20,6 +21,7 @@ fn add_routes(edit router: http.Router<Text>) {
   accounts.add_routes(edit router)
   shapes.add_routes(edit router)
   workers.add_routes(edit router)
+  motifs.add_routes(edit router)
   router.health("/healthz", () => true)
 }
 

@@ -2,6 +2,7 @@
 import json { Json }
 import server/saved_state { Tx }
 import server/store
+import ./kits { Kit, Quantity }
 import ./names { Name }
 
 pub type PiecesPerTile = Int where 1 <= it <= 1_000
@@ -28,9 +29,19 @@ pub Trades is Json
 
 pub data Worker { name: Text, trades: Trades, is_dismissed: Bool = false }
 
+pub data Pieces { shape: Name, color: Name, count: Quantity }
+pub data Repeat { motif: Name, count: Quantity }
+
+// What a motif or a panel is made of, as the master entered it.
+pub data Design { pieces: List<Pieces> = [], motifs: List<Repeat> = [] }
+pub Design is Json
+
+pub data Motif { design: Design, kit: Kit }
+
 pub type State {
   pub shapes: store.Table<Text, Shape> = store.Table(),    // by name
   pub workers: store.Table<Text, Worker> = store.Table(),  // by account id
+  pub motifs: store.Table<Text, Motif> = store.Table(),    // by name
 }
 
 pub State is store.Tables
@@ -42,7 +53,7 @@ pub State is saved_state.Stored {
 
   fn rules(before: State, after: State, edit tx: Tx) {
     // A new table won't compile until it's listed here. Give it a rule, or write `name: _`.
-    State { shapes, workers } = after
+    State { shapes, workers, motifs } = after
 
     shapes_stay = shapes.all_changes(before.shapes, (_, _, shape) => shape is not none)
     tx.guard_rule("a shape is never removed", shapes_stay)
@@ -50,5 +61,8 @@ pub State is saved_state.Stored {
     // Someone who has left may still be owed pay.
     workers_stay = workers.all_changes(before.workers, (_, _, worker) => worker is not none)
     tx.guard_rule("a worker is never removed", workers_stay)
+
+    // Kits are worked out once, so one would go stale if a motif inside it changed.
+    tx.guard_rule("a motif never changes", motifs.all_old_rows(before.motifs, _ => false))
   }
 }

@@ -10,6 +10,7 @@ import server/http
 import server/members
 import server/saved_state
 import ./accounts
+import ./glazes
 import ./motifs
 import ./shapes
 import ./state { database }
@@ -22,6 +23,7 @@ fn add_routes(edit router: http.Router<Text>) {
   shapes.add_routes(edit router)
   workers.add_routes(edit router)
   motifs.add_routes(edit router)
+  glazes.add_routes(edit router)
   router.health("/healthz", () => true)
 }
 

@@ -29,3 +29,10 @@ pub fn hire(master: TestClient, name: Str, trades: Str) -> TestClient {
   expect master.post("/workers", form).status() == 201
   log_in(name)
 }
+
+pub fn add_glaze(master: TestClient, name: Str, color: Str, tiles: Int) -> Reply {
+  master.post(
+    "/glazes",
+    json.object().put("name", name).put("color", color).put("tiles", tiles).finish(),
+  )
+}

@@ -38,10 +38,14 @@ pub Design is Json
 
 pub data Motif { design: Design, kit: Kit }
 
+// A glaze batch. `tiles` are those on the shelf, and not those that are out with cutters.
+pub data Glaze { color: Name, tiles: Size }
+
 pub type State {
   pub shapes: store.Table<Text, Shape> = store.Table(),    // by name
   pub workers: store.Table<Text, Worker> = store.Table(),  // by account id
   pub motifs: store.Table<Text, Motif> = store.Table(),    // by name
+  pub glazes: store.Table<Text, Glaze> = store.Table(),    // by name
 }
 
 pub State is store.Tables
@@ -53,7 +57,7 @@ pub State is saved_state.Stored {
 
   fn rules(before: State, after: State, edit tx: Tx) {
     // A new table won't compile until it's listed here. Give it a rule, or write `name: _`.
-    State { shapes, workers, motifs } = after
+    State { shapes, workers, motifs, glazes } = after
 
     shapes_stay = shapes.all_changes(before.shapes, (_, _, shape) => shape is not none)
     tx.guard_rule("a shape is never removed", shapes_stay)
@@ -64,5 +68,11 @@ pub State is saved_state.Stored {
 
     // Kits are worked out once, so one would go stale if a motif inside it changed.
     tx.guard_rule("a motif never changes", motifs.all_old_rows(before.motifs, _ => false))
+
+    colors_stay = glazes.all_changes(before.glazes, (_, was, now) => {
+      was is none or now?.color == was?.color
+    })
+
+    tx.guard_rule("a glaze batch keeps its color", colors_stay)
   }
 }

@@ -1,0 +1,112 @@
+// A panel, and the pieces that are reserved for it. Pieces only move between a panel and the
+// leftovers through `reserve` and `release`.
+import server/store
+import ./kits { Kind, Kit, Quantity }
+
+// Pieces that can stand in for each other: one shape, cut from one glaze batch.
+pub data Lot { glaze: Text, shape: Text }
+pub Lot is Ordered
+
+// Accepted pieces that no panel has reserved.
+pub type Leftovers = store.Table<Lot, Size>
+
+pub data Line { needed: Quantity, reserved: Size = 0 } where reserved <= needed
+
+pub fn Line.missing(self) -> Size { @needed - @reserved }
+
+pub type Panel {
+  pub readonly title: Text,
+  pub readonly lines: Map<Kind, Line>,
+  pub readonly glazes: Map<Text, Text> = Map(),  // the glaze batch for each color that has one yet
+}
+  // Every reserved piece is from the one glaze batch that the panel has for its color,
+  claim every kind, line in @lines { line.reserved == 0 or @glazes.has(kind.color) }
+
+  // and that can't change while the panel holds a piece of the color.
+  claim every method {
+    every kind, line in old @lines {
+      line.reserved == 0 or @glazes.get(kind.color) == (old @glazes).get(kind.color)
+    }
+  }
+
+  // What a panel needs never changes.
+  claim every method {
+    every kind: Kind { @lines.get(kind)?.needed == (old @lines).get(kind)?.needed }
+  }
+
+pub Panel is store.Row
+
+pub fn Panel.new(title: Str, kit: Kit) -> Panel {
+  claim every kind: Kind { result.lines.get(kind)?.needed == kit.get(kind) }
+  claim every _, line in result.lines { line.reserved == 0 }
+
+  var lines = Map<Kind, Line>()
+  for kind, needed in kit { lines[kind] = Line { needed } }
+  Panel { title, lines }
+}
+
+pub fn Panel.missing(self) -> Int { @lines.values().sum(line => line.missing()) }
+
+pub fn Panel.is_complete(self) -> Bool {
+  claim result == every _, line in @lines { line.reserved == line.needed }
+
+  @lines.all((_, line) => line.missing() == 0)
+}
+
+// Where the panel's pieces of this kind have to come from.
+pub fn Panel.lot_for(self, kind: Kind) -> Lot? {
+  claim (result is not none) == @glazes.has(kind.color)
+  claim if result is some(lot) {
+    lot.shape == kind.shape and @glazes.get(kind.color) == lot.glaze
+  }
+
+  Lot { glaze: try @glazes.get(kind.color), shape: kind.shape }
+}
+
+pub fn Panel.set_glaze(edit self, color: Str, glaze: Str) {
+  require @lines.all((kind, line) => kind.color != color or line.reserved == 0)
+
+  @glazes[color] = glaze
+}
+
+spec fn Panel.held(self, kind: Kind) -> Int { @lines.get(kind)?.reserved else 0 }
+spec fn left(leftovers: Leftovers, lot: Lot) -> Int { leftovers.row(lot) else 0 }
+
+// Whether the panel's gain or loss in one kind is just the leftovers' loss or gain in the lot for
+// that kind, and no other pieces have moved.
+spec fn is_move(kind: Kind, was: Panel, had: Leftovers, now: Panel, has: Leftovers) -> Bool {
+  gain = now.held(kind) - was.held(kind)
+  (every other: Kind { other == kind or now.held(other) == was.held(other) })
+    and (gain == 0 or was.glazes.has(kind.color))
+    and every lot: Lot {
+      is_source = lot.shape == kind.shape and was.glazes.get(kind.color) == lot.glaze
+      left(has, lot) == left(had, lot) - if is_source { gain } else { 0 }
+    }
+}
+
+// Reserves as many of the missing pieces of one kind as the leftovers have.
+pub fn Panel.reserve(edit self, kind: Kind, edit leftovers: Leftovers) {
+  require @lines.has(kind)
+  claim is_move(kind, old self, old leftovers, self, leftovers)
+  claim if @lot_for(kind) is some(lot) { @lines[kind].missing() == 0 or left(leftovers, lot) == 0 }
+
+  lot = @lot_for(kind) else return
+  available = leftovers.get(lot) else return
+  line = @lines[kind]
+  taken = min(available, line.missing())
+  @lines[kind] = Line { ..line, reserved: line.reserved + taken }
+  if taken == available { leftovers.remove(lot) } else { leftovers.put(lot, available - taken) }
+}
+
+// Turns some reserved pieces back into leftovers.
+pub fn Panel.release(edit self, kind: Kind, count: Size, edit leftovers: Leftovers) {
+  require @lines.get(kind) is some(line) and count <= line.reserved
+  claim is_move(kind, old self, old leftovers, self, leftovers)
+  claim @held(kind) == (old self).held(kind) - count
+
+  if count == 0 { return }
+  lot = @lot_for(kind) else panic("a reserved piece has a glaze batch")
+  line = @lines[kind]
+  @lines[kind] = Line { ..line, reserved: line.reserved - count }
+  leftovers.put(lot, (leftovers.get(lot) else 0) + count)
+}

@@ -12,6 +12,7 @@ import server/saved_state
 import ./accounts
 import ./glazes
 import ./motifs
+import ./panels
 import ./shapes
 import ./state { database }
 import ./workers
@@ -24,6 +25,7 @@ fn add_routes(edit router: http.Router<Text>) {
   workers.add_routes(edit router)
   motifs.add_routes(edit router)
   glazes.add_routes(edit router)
+  panels.add_routes(edit router)
   router.health("/healthz", () => true)
 }
 

@@ -1,5 +1,6 @@
 // A panel, and the pieces that are reserved for it. Pieces only move between a panel and the
 // leftovers through `reserve` and `release`.
+import json { Json }
 import server/store
 import ./kits { Kind, Kit, Quantity }
 
@@ -51,6 +52,15 @@ pub fn Panel.is_complete(self) -> Bool {
   claim result == every _, line in @lines { line.reserved == line.needed }
 
   @lines.all((_, line) => line.missing() == 0)
+}
+
+pub type Status = cutting | offered
+pub Status is Json
+
+pub fn Panel.status(self) -> Status {
+  claim (result is :offered) == every _, line in @lines { line.reserved == line.needed }
+
+  if @is_complete() { :offered } else { :cutting }
 }
 
 // Where the panel's pieces of this kind have to come from.

@@ -36,3 +36,13 @@ pub fn add_glaze(master: TestClient, name: Str, color: Str, tiles: Int) -> Reply
     json.object().put("name", name).put("color", color).put("tiles", tiles).finish(),
   )
 }
+
+// Takes the shape, color and count of each kind of piece, and returns the panel's id.
+pub fn add_panel(master: TestClient, kit: [(Str, Str, Int)]) -> Text {
+  pieces = kit.map(((shape, color, count)) => {
+    json.object().put("shape", shape).put("color", color).put("count", count).finish()
+  })
+
+  form = "\{\"title\":\"Panel\",\"design\":\{\"pieces\":[{pieces.join(",")}]}}"
+  master.post("/panels", form).text_at("id")
+}

@@ -4,6 +4,7 @@ import server/saved_state { Tx }
 import server/store
 import ./kits { Kit, Quantity }
 import ./names { Name }
+import ./panel { Panel }
 
 pub type PiecesPerTile = Int where 1 <= it <= 1_000
 
@@ -41,11 +42,19 @@ pub data Motif { design: Design, kit: Kit }
 // A glaze batch. `tiles` are those on the shelf, and not those that are out with cutters.
 pub data Glaze { color: Name, tiles: Size }
 
+pub data PanelIndexes { status: store.Index<Text> }
+
+pub PanelIndexes is store.Indexes<Text, Panel> {
+  fn add_keys(edit self, _id: Text, panel: Panel) { @status.add(panel.status().name) }
+}
+
 pub type State {
   pub shapes: store.Table<Text, Shape> = store.Table(),    // by name
   pub workers: store.Table<Text, Worker> = store.Table(),  // by account id
   pub motifs: store.Table<Text, Motif> = store.Table(),    // by name
   pub glazes: store.Table<Text, Glaze> = store.Table(),    // by name
+  pub panels: store.Table<Text, Panel, store.InMemory, PanelIndexes> = store.Table(),
+  pub designs: store.Table<Text, Design> = store.Table(),  // by panel id
 }
 
 pub State is store.Tables
@@ -57,7 +66,7 @@ pub State is saved_state.Stored {
 
   fn rules(before: State, after: State, edit tx: Tx) {
     // A new table won't compile until it's listed here. Give it a rule, or write `name: _`.
-    State { shapes, workers, motifs, glazes } = after
+    State { shapes, workers, motifs, glazes, panels: _, designs } = after
 
     shapes_stay = shapes.all_changes(before.shapes, (_, _, shape) => shape is not none)
     tx.guard_rule("a shape is never removed", shapes_stay)
@@ -68,6 +77,7 @@ pub State is saved_state.Stored {
 
     // Kits are worked out once, so one would go stale if a motif inside it changed.
     tx.guard_rule("a motif never changes", motifs.all_old_rows(before.motifs, _ => false))
+    tx.guard_rule("a design never changes", designs.all_old_rows(before.designs, _ => false))
 
     colors_stay = glazes.all_changes(before.glazes, (_, was, now) => {
       was is none or now?.color == was?.color

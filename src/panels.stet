@@ -1,0 +1,75 @@
+// The master enters panels, and anyone in the workshop can see how far along they are.
+import error
+import json { Json }
+import server/http { Request, Response, SignedIn, Staff }
+import server/verbs { Verbs }
+import ./motifs
+import ./pages { Page, PageSize }
+import ./panel { Panel, Status }
+import ./state { database, Design }
+
+// Planning looks at every panel that still lacks pieces.
+const max_queued_panels = 500
+
+pub fn add_routes(edit router: http.Router<Text>) {
+  router.read("GET /panels", list)
+  router.read("GET /panels/:id", show)
+  router.read("GET /panels/:id/design", show_design)
+  router.write("POST /panels", create)
+}
+
+data LineView { shape: Text, color: Text, glaze: Text?, needed: Int, reserved: Int }
+LineView is Json { writes_null = true }
+
+data PanelView is Json { id: Text, title: Text, status: Status, missing: Int, kit: List<LineView> }
+
+fn view(id: Str, panel: Panel) -> PanelView {
+  kit = panel.lines.map((kind, line) => LineView {
+    shape: kind.shape,
+    color: kind.color,
+    glaze: panel.glazes.get(kind.color),
+    needed: line.needed,
+    reserved: line.reserved,
+  })
+
+  PanelView { id, title: panel.title, status: panel.status(), missing: panel.missing(), kit }
+}
+
+data Wanted is http.Query { status: Status? = none, cursor: Text = "", limit: PageSize = 50 }
+
+fn list(_: SignedIn<Text>, request: Request, wanted: Wanted) -> Page<PanelView> {
+  database.read(request, state => {
+    if wanted.status is some(status) {
+      rows = state.panels.all_with_key(it => it.status, status.name)
+      return pages.of(rows.page(wanted.cursor, wanted.limit, (id, panel) => view(id, panel)))
+    }
+
+    pages.of(state.panels.all().page(wanted.cursor, wanted.limit, (id, panel) => view(id, panel)))
+  })
+}
+
+fn show(_: SignedIn<Text>, request: Request, id: Str) -> PanelView {
+  database.read(request, state => view(id, error.found(state.panels.get(id))))
+}
+
+fn show_design(_: SignedIn<Text>, request: Request, id: Str) -> Design {
+  database.read(request, state => error.found(state.designs.get(id)))
+}
+
+type Title = Text where not it.is_blank() and it.size <= 400, "must have 1 to 400 bytes"
+
+data NewPanel is Json { title: Title, design: Design }
+
+fn create(master: Staff<Text>, request: Request, new: NewPanel) -> Response {
+  database.write(request, master, (state, tx) => {
+    if state.panels.count_by(it => it.status, Status.cutting.name) >= max_queued_panels {
+      fail error.conflict("Too many panels are waiting for pieces.", code: "queue_full")
+    }
+
+    id = tx.new_id()
+    panel = Panel(new.title, motifs.kit_for(state, new.design))
+    state.panels.insert(id, panel)
+    state.designs.insert(id, new.design)
+    http.json_of(201, view(id, panel))
+  })
+}

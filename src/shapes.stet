@@ -2,9 +2,10 @@
 import json { Json }
 import server/http { Request, Response, SignedIn, Staff }
 import server/verbs { Verbs }
+import ./breakage { PiecesPerTile }
 import ./names { Name }
 import ./pages { Page, Paging }
-import ./state { database, PiecesPerTile, Rate, Shape }
+import ./state { database, Rate, Shape }
 
 pub fn add_routes(edit router: http.Router<Text>) {
   router.read("GET /shapes", list)

@@ -2,11 +2,10 @@
 import json { Json }
 import server/saved_state { Tx }
 import server/store
+import ./breakage { Breakage, PiecesPerTile }
 import ./kits { Kit, Quantity }
 import ./names { Name }
 import ./panel { Panel }
-
-pub type PiecesPerTile = Int where 1 <= it <= 1_000
 
 // What a cutter earns for one good piece, in centimes.
 pub type Rate = Int where 0 <= it <= 1_000_000
@@ -14,13 +13,12 @@ pub type Rate = Int where 0 <= it <= 1_000_000
 pub data Shape { pieces_per_tile: PiecesPerTile, rate: Rate }
 
 pub type Skills = List<Name> where it.size <= 500
-pub type Breakage = Int where 0 <= it <= 90  // in percent
 pub type BatchLimit = Int where 1 <= it <= 100_000
 
 // One person may have several trades. Anyone with a skill is a cutter.
 pub data Trades {
   skills: Skills = [],  // the shapes that they may cut
-  starting_breakage_percent: Breakage = 10,
+  starting_breakage_percent: Breakage = breakage.usual_start,
   max_batch_pieces: BatchLimit = 200,
   is_checker: Bool = false,
   is_setter: Bool = false,

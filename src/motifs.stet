@@ -12,6 +12,8 @@ import ./state { database, Design, Motif, Pieces, Repeat, State }
 pub fn add_routes(edit router: http.Router<Text>) {
   router.read("GET /motifs", list)
   router.read("GET /motifs/:name", show)
+
+  // allow(mass-assignment): The master sets all of a Design.
   router.write("POST /motifs", create)
 }
 

@@ -15,6 +15,8 @@ pub fn add_routes(edit router: http.Router<Text>) {
   router.read("GET /panels", list)
   router.read("GET /panels/:id", show)
   router.read("GET /panels/:id/design", show_design)
+
+  // allow(mass-assignment): The master sets all of a Design.
   router.write("POST /panels", create)
 }
 

@@ -5,6 +5,7 @@ import server/http { Request, Response, SignedIn, Staff }
 import server/verbs { Verbs }
 import ./names { Name }
 import ./pages { Page, Paging }
+import ./planning
 import ./state { database, Glaze }
 
 // Planning looks at every glaze batch that might suit a panel.
@@ -46,6 +47,7 @@ fn create(master: Staff<Text>, request: Request, new: NewGlaze) -> Response {
 
     glaze = Glaze { color: new.color, tiles: new.tiles }
     state.glazes.insert(new.name, glaze)
+    planning.settle(edit state)
     http.json_of(201, view(new.name, glaze))
   })
 }
@@ -56,6 +58,7 @@ fn set_tiles(master: Staff<Text>, request: Request, name: Name, found: Stocktake
   database.write(request, master, (state, _) => {
     glaze = Glaze { ..error.found(state.glazes.get(name)), tiles: found.tiles }
     state.glazes.put(name, glaze)
+    planning.settle(edit state)
     http.json_of(200, view(name, glaze))
   })
 }

@@ -6,7 +6,8 @@ import server/verbs { Verbs }
 import ./motifs
 import ./pages { Page, PageSize }
 import ./panel { Panel, Status }
-import ./state { database, Design }
+import ./planning
+import ./state { database, Design, State }
 
 // Planning looks at every panel that still lacks pieces.
 const max_queued_panels = 500
@@ -37,6 +38,8 @@ fn view(id: Str, panel: Panel) -> PanelView {
   PanelView { id, title: panel.title, status: panel.status(), missing: panel.missing(), kit }
 }
 
+fn look_up(state: State, id: Str) -> PanelView { view(id, error.found(state.panels.get(id))) }
+
 data Wanted is http.Query { status: Status? = none, cursor: Text = "", limit: PageSize = 50 }
 
 fn list(_: SignedIn<Text>, request: Request, wanted: Wanted) -> Page<PanelView> {
@@ -51,7 +54,7 @@ fn list(_: SignedIn<Text>, request: Request, wanted: Wanted) -> Page<PanelView> 
 }
 
 fn show(_: SignedIn<Text>, request: Request, id: Str) -> PanelView {
-  database.read(request, state => view(id, error.found(state.panels.get(id))))
+  database.read(request, state => look_up(state, id))
 }
 
 fn show_design(_: SignedIn<Text>, request: Request, id: Str) -> Design {
@@ -69,9 +72,9 @@ fn create(master: Staff<Text>, request: Request, new: NewPanel) -> Response {
     }
 
     id = tx.new_id()
-    panel = Panel(new.title, motifs.kit_for(state, new.design))
-    state.panels.insert(id, panel)
+    state.panels.insert(id, Panel(new.title, motifs.kit_for(state, new.design)))
     state.designs.insert(id, new.design)
-    http.json_of(201, view(id, panel))
+    planning.settle(edit state)
+    http.json_of(201, look_up(state, id))
   })
 }

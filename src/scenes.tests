@@ -46,3 +46,8 @@ pub fn add_panel(master: TestClient, kit: [(Str, Str, Int)]) -> Text {
   form = "\{\"title\":\"Panel\",\"design\":\{\"pieces\":[{pieces.join(",")}]}}"
   master.post("/panels", form).text_at("id")
 }
+
+// Returns the glaze batch for the first line of a panel's kit, as JSON.
+pub fn glaze_of(master: TestClient, panel_id: Str) -> Text {
+  master.get("/panels/{panel_id}").json_at("kit.0.glaze")
+}

@@ -5,6 +5,7 @@ import server/verbs { Verbs }
 import ./breakage { PiecesPerTile }
 import ./names { Name }
 import ./pages { Page, Paging }
+import ./planning
 import ./state { database, Rate, Shape }
 
 pub fn add_routes(edit router: http.Router<Text>) {
@@ -31,6 +32,7 @@ fn save(master: Staff<Text>, request: Request, name: Name, form: ShapeForm) -> R
   database.write(request, master, (state, _) => {
     shape = Shape { pieces_per_tile: form.pieces_per_tile, rate: form.rate_centimes }
     state.shapes.put(name, shape)
+    planning.settle(edit state)
     http.json_of(200, view(name, shape))
   })
 }

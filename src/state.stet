@@ -40,6 +40,12 @@ pub data Motif { design: Design, kit: Kit }
 // A glaze batch. `tiles` are those on the shelf, and not those that are out with cutters.
 pub data Glaze { color: Name, tiles: Size }
 
+pub data GlazeIndexes { color: store.Index<Text> }
+
+pub GlazeIndexes is store.Indexes<Text, Glaze> {
+  fn add_keys(edit self, _name: Text, glaze: Glaze) { @color.add(glaze.color) }
+}
+
 pub data PanelIndexes { status: store.Index<Text> }
 
 pub PanelIndexes is store.Indexes<Text, Panel> {
@@ -47,10 +53,10 @@ pub PanelIndexes is store.Indexes<Text, Panel> {
 }
 
 pub type State {
-  pub shapes: store.Table<Text, Shape> = store.Table(),    // by name
+  pub shapes: store.Table<Text, Shape> = store.Table(),  // by name
   pub workers: store.Table<Text, Worker> = store.Table(),  // by account id
-  pub motifs: store.Table<Text, Motif> = store.Table(),    // by name
-  pub glazes: store.Table<Text, Glaze> = store.Table(),    // by name
+  pub motifs: store.Table<Text, Motif> = store.Table(),  // by name
+  pub glazes: store.Table<Text, Glaze, store.InMemory, GlazeIndexes> = store.Table(),  // by name
   pub panels: store.Table<Text, Panel, store.InMemory, PanelIndexes> = store.Table(),
   pub designs: store.Table<Text, Design> = store.Table(),  // by panel id
 }
@@ -58,6 +64,10 @@ pub type State {
 pub State is store.Tables
 
 pub const database = saved_state.Database<State>.new()
+
+// These are for a name that came from another row.
+pub fn State.shape(self, name: Str) -> Shape { @shapes.get(name) else panic("shapes are kept") }
+pub fn State.glaze(self, name: Str) -> Glaze { @glazes.get(name) else panic("glazes are kept") }
 
 pub State is saved_state.Stored {
   keeps_members = true

@@ -1,0 +1,72 @@
+// Gives panels their glaze batches, and works out the tiles that they need.
+import ./breakage
+import ./panel { Panel }
+import ./queue { Queued }
+import ./shelves { Counts, Shelf, Yield, Yields }
+import ./state { State }
+
+// The glaze batches of each color that the queue uses, and what the queue wants from them.
+pub data Outlook { yields: Yields, shelves: Map<Text, List<Shelf>> }
+
+pub fn outlook(state: State, queue: [Queued]) -> Outlook {
+  var yields = Map<Text, Yield>(), by_color = Map<Text, List<Shelf>>()
+  var wanted = Map<Text, Counts>()  // by glaze batch
+  for queued in queue {
+    for kind, line in queued.panel.lines {
+      _ = yields.get_or_insert_by(kind.shape, () => workshop_yield(state, kind.shape))
+      _ = by_color.get_or_insert(kind.color, [])
+      glaze = queued.panel.glazes.get(kind.color) else continue
+      wanted.get_or_insert(glaze, Map()).get_or_insert(kind.shape, 0) += line.missing()
+    }
+  }
+
+  for color, edit of_color in by_color {
+    for (name, glaze) in state.glazes.all_with_key(it => it.color, color).to_list() {
+      var shelf = Shelf(name, glaze.tiles)
+      if wanted.get(name) is some(counts) {
+        for shape, pieces in counts { shelf.add_demand(shape, pieces, yields) }
+      }
+
+      of_color.push(shelf)
+    }
+  }
+
+  Outlook { yields, shelves: by_color }
+}
+
+fn workshop_yield(state: State, shape: Str) -> Yield {
+  Yield { per_tile: state.shape(shape).pieces_per_tile, breakage: breakage.usual_start }
+}
+
+// Returns the pieces that a panel needs in each color that has no glaze batch yet.
+pub fn unglazed(panel: Panel) -> Map<Text, Counts> {
+  var colors = Map<Text, Counts>()
+  for kind, line in panel.lines {
+    if panel.glazes.has(kind.color) { continue }
+    colors.get_or_insert(kind.color, Map()).put(kind.shape, line.needed)
+  }
+
+  colors
+}
+
+// Call this at the end of any change that adds panels, tiles or pieces, or frees them.
+pub fn settle(edit state: State) {
+  var waiting = queue.in_order(state)
+  choose_glazes(edit state, edit waiting)
+}
+
+fn choose_glazes(edit state: State, edit waiting: List<Queued>) {
+  if waiting.all(queued => unglazed(queued.panel).is_empty()) { return }
+  var ahead = outlook(state, waiting)
+  for edit queued in waiting {
+    glazed_colors = queued.panel.glazes.size
+    for color, wanted in unglazed(queued.panel) {
+      at = shelves.choose(ahead.shelves[color], wanted, ahead.yields) else continue
+      edit shelf = ahead.shelves[color][at]
+      for shape, pieces in wanted { shelf.add_demand(shape, pieces, ahead.yields) }
+      queued.panel.set_glaze(color, shelf.glaze)
+    }
+
+    if queued.panel.glazes.size > glazed_colors { state.panels.put(queued.id, queued.panel) }
+  }
+}

@@ -1,0 +1,33 @@
+import server/scenarios
+import ./scenes { add_glaze, add_panel, glaze_of, log_in, put_shape, with_server }
+
+with scenarios
+
+test "a color waits for one glaze batch that covers all of its shapes" {
+  with_server(() => {
+    master = log_in("master")
+    for shape in ["star", "kite"] { _ = put_shape(master, shape, 10, 50) }
+    _ = add_glaze(master, "white-1", "white", 100)
+    _ = add_glaze(master, "green-1", "green", 10)
+    _ = add_glaze(master, "green-2", "green", 10)
+    id = add_panel(master, [("star", "green", 90), ("kite", "green", 90)])
+    expect glaze_of(master, id) == "null"
+
+    _ = master.put("/glazes/green-2/tiles", `{"tiles":20}`)
+    expect glaze_of(master, id) == `"green-2"`
+  })
+}
+
+test "the same tiles aren't promised to two panels" {
+  with_server(() => {
+    master = log_in("master")
+    _ = put_shape(master, "star", 10, 50)
+    larger = add_panel(master, [("star", "green", 90)])
+    smaller = add_panel(master, [("star", "green", 45)])
+    _ = add_glaze(master, "green-1", "green", 14)
+    expect glaze_of(master, smaller) == `"green-1"` and glaze_of(master, larger) == "null"
+
+    _ = add_glaze(master, "green-2", "green", 10)
+    expect glaze_of(master, smaller) == `"green-1"` and glaze_of(master, larger) == `"green-2"`
+  })
+}

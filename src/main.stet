@@ -9,15 +9,15 @@ import server/config
 import server/http
 import server/members
 import server/saved_state
+import ./access { master_role }
 import ./accounts
+import ./batches
 import ./glazes
 import ./motifs
 import ./panels
 import ./shapes
 import ./state { database }
 import ./workers
-
-const master_role = 1
 
 fn add_routes(edit router: http.Router<Text>) {
   accounts.add_routes(edit router)
@@ -26,6 +26,7 @@ fn add_routes(edit router: http.Router<Text>) {
   motifs.add_routes(edit router)
   glazes.add_routes(edit router)
   panels.add_routes(edit router)
+  batches.add_routes(edit router)
   router.health("/healthz", () => true)
 }
 

@@ -8,16 +8,21 @@ import ./state { State }
 // The glaze batches of each color that the queue uses, and what the queue wants from them.
 pub data Outlook { yields: Yields, shelves: Map<Text, List<Shelf>> }
 
-pub fn outlook(state: State, queue: [Queued]) -> Outlook {
+pub fn outlook(state: State, waiting: [Queued]) -> Outlook {
   var yields = Map<Text, Yield>(), by_color = Map<Text, List<Shelf>>()
   var wanted = Map<Text, Counts>()  // by glaze batch
-  for queued in queue {
+  for queued in waiting {
     for kind, line in queued.panel.lines {
       _ = yields.get_or_insert_by(kind.shape, () => workshop_yield(state, kind.shape))
       _ = by_color.get_or_insert(kind.color, [])
       glaze = queued.panel.glazes.get(kind.color) else continue
       wanted.get_or_insert(glaze, Map()).get_or_insert(kind.shape, 0) += line.missing()
     }
+  }
+
+  for lot, pieces in queue.pieces_coming(state) {
+    if not yields.has(lot.shape) { continue }  // No panel wants this shape any more.
+    wanted.get_or_insert(lot.glaze, Map()).get_or_insert(lot.shape, 0) -= pieces
   }
 
   for color, edit of_color in by_color {

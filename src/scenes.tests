@@ -51,3 +51,23 @@ pub fn add_panel(master: TestClient, kit: [(Str, Str, Int)]) -> Text {
 pub fn glaze_of(master: TestClient, panel_id: Str) -> Text {
   master.get("/panels/{panel_id}").json_at("kit.0.glaze")
 }
+
+// Returns the master of a workshop that has 100 tiles of green-1. A tile gives ten stars, at 50
+// centimes each, or ten kites, at 20.
+pub fn open_workshop() -> TestClient {
+  master = log_in("master")
+  _ = put_shape(master, "star", 10, 50)
+  _ = put_shape(master, "kite", 10, 20)
+  _ = add_glaze(master, "green-1", "green", 100)
+  master
+}
+
+pub fn hire_cutter(master: TestClient, name: Str, breakage_percent: Int) -> TestClient {
+  hire(
+    master,
+    name,
+    "\{\"skills\":[\"star\",\"kite\"],\"starting_breakage_percent\":{breakage_percent}}",
+  )
+}
+
+pub fn claim_batch(cutter: TestClient) -> Reply { cutter.post("/batches", "") }

@@ -5,7 +5,7 @@ import server/store
 import ./breakage { Breakage, PiecesPerTile }
 import ./kits { Kit, Quantity }
 import ./names { Name }
-import ./panel { Panel }
+import ./panel { Lot, Panel }
 
 // What a cutter earns for one good piece, in centimes.
 pub type Rate = Int where 0 <= it <= 1_000_000
@@ -52,6 +52,27 @@ pub PanelIndexes is store.Indexes<Text, Panel> {
   fn add_keys(edit self, _id: Text, panel: Panel) { @status.add(panel.status().name) }
 }
 
+// Tiles that were handed to a cutter. It keeps the terms that it was claimed on.
+pub data Batch {
+  cutter: Text,
+  lot: Lot,
+  tiles: Size,
+  pieces_per_tile: PiecesPerTile,
+  expected_breakage: Breakage,
+  rate: Rate,
+  claimed_at: Moment,
+}
+
+pub fn Batch.pieces(self) -> Size { @tiles * @pieces_per_tile }
+
+pub data BatchIndexes {
+  uncounted: store.Index<Text>,  // by cutter
+}
+
+pub BatchIndexes is store.Indexes<Text, Batch> {
+  fn add_keys(edit self, _id: Text, batch: Batch) { @uncounted.add(batch.cutter) }
+}
+
 pub type State {
   pub shapes: store.Table<Text, Shape> = store.Table(),  // by name
   pub workers: store.Table<Text, Worker> = store.Table(),  // by account id
@@ -59,6 +80,7 @@ pub type State {
   pub glazes: store.Table<Text, Glaze, store.InMemory, GlazeIndexes> = store.Table(),  // by name
   pub panels: store.Table<Text, Panel, store.InMemory, PanelIndexes> = store.Table(),
   pub designs: store.Table<Text, Design> = store.Table(),  // by panel id
+  pub batches: store.Table<Text, Batch, store.InMemory, BatchIndexes> = store.Table(),
 }
 
 pub State is store.Tables
@@ -74,7 +96,7 @@ pub State is saved_state.Stored {
 
   fn rules(before: State, after: State, edit tx: Tx) {
     // A new table won't compile until it's listed here. Give it a rule, or write `name: _`.
-    State { shapes, workers, motifs, glazes, panels: _, designs } = after
+    State { shapes, workers, motifs, glazes, panels: _, designs, batches } = after
 
     shapes_stay = shapes.all_changes(before.shapes, (_, _, shape) => shape is not none)
     tx.guard_rule("a shape is never removed", shapes_stay)
@@ -92,5 +114,16 @@ pub State is saved_state.Stored {
     })
 
     tx.guard_rule("a glaze batch keeps its color", colors_stay)
+
+    only_skilled = batches.all_changes(before.batches, (_, was, now) => match (was, now) {
+      (none, some(batch)) => batch.cutter == tx.user_id
+        and workers.get(batch.cutter) is some(cutter)
+        and cutter.trades.skills.any(skill => skill == batch.lot.shape)
+      else => true
+    })
+
+    kept_only_skilled =
+      tx.keeps_rule("a cutter claims only shapes they're skilled in", only_skilled)
+    proved require kept_only_skilled
   }
 }

@@ -1,0 +1,26 @@
+// Who may do what, apart from the routes that are only for the master, which take a `Staff`.
+import error
+import server/http { SignedIn }
+import ./state { Batch, State, Trades }
+
+pub const master_role = 1
+
+// The master has no trades of their own.
+fn trades_of(state: State, id: Str) -> Trades { state.workers.get(id)?.trades else Trades {} }
+
+pub fn as_cutter(state: State, id: Str) -> Trades {
+  trades = trades_of(state, id)
+  if trades.skills.is_empty() { fail error.forbidden(code: "not_a_cutter") }
+  trades
+}
+
+pub fn sees_every_batch(state: State, caller: SignedIn<Text>) -> Bool {
+  caller.role >= master_role or trades_of(state, caller.id).is_checker
+}
+
+// Someone else's batch gets 404, as if it didn't exist.
+pub fn batch(state: State, caller: SignedIn<Text>, id: Str) -> Batch {
+  found = error.found(state.batches.get(id))
+  if found.cutter != caller.id and not sees_every_batch(state, caller) { fail error.not_found() }
+  found
+}

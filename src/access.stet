@@ -1,6 +1,7 @@
 // Who may do what, apart from the routes that are only for the master, which take a `Staff`.
 import error
 import server/http { SignedIn }
+import server/saved_state { Tx }
 import ./state { Batch, State, Trades }
 
 pub const master_role = 1
@@ -23,4 +24,11 @@ pub fn batch(state: State, caller: SignedIn<Text>, id: Str) -> Batch {
   found = error.found(state.batches.get(id))
   if found.cutter != caller.id and not sees_every_batch(state, caller) { fail error.not_found() }
   found
+}
+
+// The master can stand in for a checker.
+pub fn permit_counting(state: State, tx: Tx) {
+  if tx.role < master_role and not trades_of(state, tx.user_id).is_checker {
+    fail error.forbidden(code: "not_a_checker")
+  }
 }

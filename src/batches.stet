@@ -1,11 +1,12 @@
-// Cutters claim batches of pieces to cut.
+// Cutters claim batches of pieces to cut, and checkers count them.
 import error
 import json { Json }
 import server/http { Request, Response, SignedIn }
 import server/verbs { Verbs }
 import ./access
+import ./counting
 import ./cutting
-import ./state { Batch, database, Glaze, State }
+import ./state { Batch, Count, database, Glaze, State }
 
 // A cutter can work on while a checker is busy, but can't take the whole queue.
 const max_uncounted_batches = 3
@@ -13,7 +14,10 @@ const max_uncounted_batches = 3
 pub fn add_routes(edit router: http.Router<Text>) {
   router.read("GET /batches/:id", show)
   router.write("POST /batches", claim_batch)
+  router.write("POST /batches/:id/count", count_batch)
 }
+
+data CountView { checker: Text, good: Int, broken: Int, unused_tiles: Int, counted_at: Moment }
 
 data BatchView {
   id: Text,
@@ -26,6 +30,7 @@ data BatchView {
   expected_breakage_percent: Int,
   rate_centimes: Int,
   claimed_at: Moment,
+  count: CountView?,
 }
 
 BatchView is Json { writes_null = true }
@@ -42,6 +47,13 @@ fn view(state: State, id: Str, batch: Batch) -> BatchView {
     expected_breakage_percent: batch.expected_breakage,
     rate_centimes: batch.rate,
     claimed_at: batch.claimed_at,
+    count: batch.count.map(count => CountView {
+      checker: count.checker,
+      good: count.good,
+      broken: batch.broken(),
+      unused_tiles: count.unused_tiles,
+      counted_at: count.counted_at,
+    }),
   }
 }
 
@@ -64,5 +76,22 @@ fn claim_batch(caller: SignedIn<Text>, request: Request) -> Response {
     id = tx.new_id()
     state.batches.insert(id, batch)
     http.json_of(201, view(state, id, batch))
+  })
+}
+
+data CountForm is Json { good: Size, unused_tiles: Size = 0 }
+
+fn count_batch(caller: SignedIn<Text>, request: Request, id: Str, form: CountForm) -> Response {
+  database.write(request, caller, (state, tx) => {
+    access.permit_counting(state, tx)
+    count = Count {
+      checker: tx.user_id,
+      good: form.good,
+      unused_tiles: form.unused_tiles,
+      counted_at: tx.now,
+    }
+
+    counting.record(edit state, id, count)
+    http.json_of(200, view(state, id, error.found(state.batches.get(id))))
   })
 }

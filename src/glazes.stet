@@ -13,6 +13,7 @@ const max_glazes = 10_000
 
 pub fn add_routes(edit router: http.Router<Text>) {
   router.read("GET /glazes", list)
+  router.read("GET /leftovers", list_leftovers)
   router.write("POST /glazes", create)
   router.write("PUT /glazes/:name/tiles", set_tiles)
 }
@@ -28,6 +29,21 @@ fn list(_: SignedIn<Text>, request: Request, paging: Paging) -> Page<GlazeView> 
     pages.of(
       state.glazes.all().page(paging.cursor, paging.limit, (name, glaze) => view(name, glaze))
     )
+  })
+}
+
+data LeftoverView is Json { glaze: Text, color: Text, shape: Text, pieces: Int }
+
+fn list_leftovers(_: SignedIn<Text>, request: Request, paging: Paging) -> Page<LeftoverView> {
+  database.read(request, state => {
+    pages.of(state.leftovers.all().page(paging.cursor, paging.limit, (lot, pieces) => {
+      LeftoverView {
+        glaze: lot.glaze,
+        color: state.glaze(lot.glaze).color,
+        shape: lot.shape,
+        pieces,
+      }
+    }))
   })
 }
 

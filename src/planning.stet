@@ -1,6 +1,6 @@
-// Gives panels their glaze batches, and works out the tiles that they need.
+// Gives panels their glaze batches and their pieces, and works out the tiles that they need.
 import ./breakage
-import ./panel { Panel }
+import ./panel { Lot, Panel }
 import ./queue { Queued }
 import ./shelves { Counts, Shelf, Yield, Yields }
 import ./state { State }
@@ -32,6 +32,12 @@ pub fn outlook(state: State, waiting: [Queued]) -> Outlook {
         for shape, pieces in counts { shelf.add_demand(shape, pieces, yields) }
       }
 
+      for row in state.leftovers.all().from(Lot { glaze: name, shape: "" }) {
+        if row.key().glaze != name { break }
+        shape = row.key().shape
+        if yields.has(shape) { shelf.add_demand(shape, -row.value(), yields) }
+      }
+
       of_color.push(shelf)
     }
   }
@@ -58,6 +64,32 @@ pub fn unglazed(panel: Panel) -> Map<Text, Counts> {
 pub fn settle(edit state: State) {
   var waiting = queue.in_order(state)
   choose_glazes(edit state, edit waiting)
+
+  // Whole panels come first, so pieces that would complete one aren't spread over others.
+  for edit queued in waiting {
+    if on_hand(state, queued.panel) == queued.panel.missing() { fill(edit state, edit queued) }
+  }
+
+  for edit queued in waiting {
+    if on_hand(state, queued.panel) > 0 { fill(edit state, edit queued) }
+  }
+}
+
+// Returns how many of a panel's missing pieces are among the leftovers.
+fn on_hand(state: State, panel: Panel) -> Int {
+  var pieces = 0
+  for kind, line in panel.lines {
+    if line.missing() == 0 { continue }
+    lot = panel.lot_for(kind) else continue
+    pieces += min(line.missing(), state.leftovers.get(lot) else 0)
+  }
+
+  pieces
+}
+
+fn fill(edit state: State, edit queued: Queued) {
+  for kind in queued.panel.lines.keys() { queued.panel.reserve(kind, edit state.leftovers) }
+  state.panels.put(queued.id, queued.panel)
 }
 
 fn choose_glazes(edit state: State, edit waiting: List<Queued>) {

@@ -71,3 +71,19 @@ pub fn hire_cutter(master: TestClient, name: Str, breakage_percent: Int) -> Test
 }
 
 pub fn claim_batch(cutter: TestClient) -> Reply { cutter.post("/batches", "") }
+
+pub fn count(checker: TestClient, batch_id: Str, good: Int, unused_tiles: Int = 0) -> Reply {
+  form = json.object().put("good", good).put("unused_tiles", unused_tiles).finish()
+  checker.post("/batches/{batch_id}/count", form)
+}
+
+// Claims a batch and has it counted.
+pub fn cut(cutter: TestClient, checker: TestClient, good: Int) -> Reply {
+  reply = count(checker, claim_batch(cutter).text_at("id"), good)
+  expect reply.status() == 200
+  reply
+}
+
+pub fn status_of(master: TestClient, panel_id: Str) -> Text {
+  master.get("/panels/{panel_id}").text_at("status")
+}

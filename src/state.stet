@@ -5,7 +5,7 @@ import server/store
 import ./breakage { Breakage, PiecesPerTile }
 import ./kits { Kit, Quantity }
 import ./names { Name }
-import ./panel { Lot, Panel }
+import ./panel { Leftovers, Lot, Panel }
 
 // What a cutter earns for one good piece, in centimes.
 pub type Rate = Int where 0 <= it <= 1_000_000
@@ -52,6 +52,9 @@ pub PanelIndexes is store.Indexes<Text, Panel> {
   fn add_keys(edit self, _id: Text, panel: Panel) { @status.add(panel.status().name) }
 }
 
+// What a checker found. `unused_tiles` came back whole.
+pub data Count { checker: Text, good: Size, unused_tiles: Size, counted_at: Moment }
+
 // Tiles that were handed to a cutter. It keeps the terms that it was claimed on.
 pub data Batch {
   cutter: Text,
@@ -61,16 +64,26 @@ pub data Batch {
   expected_breakage: Breakage,
   rate: Rate,
   claimed_at: Moment,
+  count: Count? = none,
 }
 
 pub fn Batch.pieces(self) -> Size { @tiles * @pieces_per_tile }
+
+pub fn Batch.accepted(self) -> Size { @count?.good else 0 }
+
+pub fn Batch.broken(self) -> Size {
+  count = @count else return 0
+  (@tiles - count.unused_tiles) * @pieces_per_tile - count.good
+}
 
 pub data BatchIndexes {
   uncounted: store.Index<Text>,  // by cutter
 }
 
 pub BatchIndexes is store.Indexes<Text, Batch> {
-  fn add_keys(edit self, _id: Text, batch: Batch) { @uncounted.add(batch.cutter) }
+  fn add_keys(edit self, _id: Text, batch: Batch) {
+    if batch.count is none { @uncounted.add(batch.cutter) }
+  }
 }
 
 pub type State {
@@ -81,6 +94,7 @@ pub type State {
   pub panels: store.Table<Text, Panel, store.InMemory, PanelIndexes> = store.Table(),
   pub designs: store.Table<Text, Design> = store.Table(),  // by panel id
   pub batches: store.Table<Text, Batch, store.InMemory, BatchIndexes> = store.Table(),
+  pub leftovers: Leftovers = store.Table(),
 }
 
 pub State is store.Tables
@@ -96,7 +110,7 @@ pub State is saved_state.Stored {
 
   fn rules(before: State, after: State, edit tx: Tx) {
     // A new table won't compile until it's listed here. Give it a rule, or write `name: _`.
-    State { shapes, workers, motifs, glazes, panels: _, designs, batches } = after
+    State { shapes, workers, motifs, glazes, panels: _, designs, batches, leftovers: _ } = after
 
     shapes_stay = shapes.all_changes(before.shapes, (_, _, shape) => shape is not none)
     tx.guard_rule("a shape is never removed", shapes_stay)
@@ -125,5 +139,14 @@ pub State is saved_state.Stored {
     kept_only_skilled =
       tx.keeps_rule("a cutter claims only shapes they're skilled in", only_skilled)
     proved require kept_only_skilled
+
+    counted_by_another = batches.all_changes(before.batches, (_, was, now) => {
+      batch = now else return true
+      batch.count == was?.count
+        or (batch.count?.checker == tx.user_id and batch.cutter != tx.user_id)
+    })
+
+    kept_counted_by_another = tx.keeps_rule("nobody counts their own batch", counted_by_another)
+    proved require kept_counted_by_another
   }
 }

@@ -1,0 +1,94 @@
+import tasks
+import server/scenarios
+import ./scenes {
+  add_glaze, add_panel, claim_batch, count, cut, glaze_of, hire, hire_cutter, open_workshop,
+  status_of, with_server,
+}
+
+with scenarios
+
+test "a panel is offered once its last piece is accepted, and not before" {
+  with_server(() => {
+    master = open_workshop()
+    id = add_panel(master, [("star", "green", 20)])
+    amina = hire_cutter(master, "amina", 0)
+    expect cut(amina, master, good: 19).int_at("count.broken") == 1
+    expect status_of(master, id) == "cutting"
+
+    expect cut(amina, master, good: 8).int_at("tiles") == 1
+    expect master.get("/panels?status=offered").text_at("items.0.id") == id
+    expect master.get("/leftovers").json_at("items")
+      == `[{"glaze":"green-1","color":"green","shape":"star","pieces":7}]`
+  })
+}
+
+test "a new panel takes leftovers, even when another glaze batch has more tiles" {
+  with_server(() => {
+    master = open_workshop()
+    _ = add_panel(master, [("star", "green", 1)])
+    _ = cut(hire_cutter(master, "amina", 0), master, good: 10)
+    _ = add_glaze(master, "green-2", "green", 5_000)
+
+    id = add_panel(master, [("star", "green", 9)])
+    expect status_of(master, id) == "offered" and glaze_of(master, id) == `"green-1"`
+    expect master.get("/leftovers").int_at("items.size") == 0
+  })
+}
+
+test "leftovers never top up a panel that has another glaze batch" {
+  with_server(() => {
+    master = open_workshop()
+    _ = add_panel(master, [("star", "green", 1)])
+    amina = hire_cutter(master, "amina", 0)
+    _ = cut(amina, master, good: 10)
+    _ = master.put("/glazes/green-1/tiles", `{"tiles":0}`)
+    _ = add_glaze(master, "green-2", "green", 100)
+
+    id = add_panel(master, [("star", "green", 10)])
+    expect cut(amina, master, good: 9).text_at("glaze") == "green-2"
+    expect master.get("/panels/{id}").int_at("missing") == 1
+    expect master.get("/leftovers").int_at("items.0.pieces") == 9
+  })
+}
+
+test "pieces go first to a panel that they complete" {
+  with_server(() => {
+    master = open_workshop()
+    nearer = add_panel(master, [("star", "green", 3), ("kite", "green", 2)])
+    completed = add_panel(master, [("star", "green", 10)])
+    _ = cut(hire_cutter(master, "amina", 0), master, good: 10)
+    expect status_of(master, completed) == "offered" and status_of(master, nearer) == "cutting"
+  })
+}
+
+test "only a checker counts, never their own batch, and no more than the tiles could give" {
+  with_server(() => {
+    master = open_workshop()
+    _ = add_panel(master, [("star", "green", 30)])
+    amina = hire(master, "amina", `{"skills":["star"],"is_checker":true}`)
+    id = claim_batch(amina).text_at("id")
+    expect count(amina, id, 40).text_at("error") == "own_batch"
+    expect count(hire_cutter(master, "badr", 0), id, 40).text_at("error") == "not_a_checker"
+
+    laila = hire(master, "laila", `{"is_checker":true}`)
+    expect count(laila, id, 41).text_at("error") == "too_many_pieces"
+    expect count(laila, id, 31, unused_tiles: 1).text_at("error") == "too_many_pieces"
+    expect count(laila, id, 0, unused_tiles: 5).text_at("error") == "too_many_tiles"
+    expect count(laila, id, -1).status() == 400
+
+    expect count(laila, id, 30, unused_tiles: 1).int_at("count.broken") == 0
+    expect master.get("/glazes").int_at("items.0.tiles") == 97
+  })
+}
+
+test "when two checkers count one batch at the same moment, only one count stands" {
+  with_server(() => {
+    master = open_workshop()
+    panel = add_panel(master, [("star", "green", 10)])
+    id = claim_batch(hire_cutter(master, "amina", 0)).text_at("id")
+    checkers = [master, hire(master, "laila", `{"is_checker":true}`)]
+    statuses = simulate(only: [], () => tasks.map_index(2, i => count(checkers[i], id, 5).status()))
+    expect statuses.sorted() == [200, 409]
+    expect master.get("/panels/{panel}").int_at("missing") == 5
+  })
+}

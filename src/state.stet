@@ -110,7 +110,7 @@ pub State is saved_state.Stored {
 
   fn rules(before: State, after: State, edit tx: Tx) {
     // A new table won't compile until it's listed here. Give it a rule, or write `name: _`.
-    State { shapes, workers, motifs, glazes, panels: _, designs, batches, leftovers: _ } = after
+    State { shapes, workers, motifs, glazes, panels, designs, batches, leftovers: _ } = after
 
     shapes_stay = shapes.all_changes(before.shapes, (_, _, shape) => shape is not none)
     tx.guard_rule("a shape is never removed", shapes_stay)
@@ -148,5 +148,49 @@ pub State is saved_state.Stored {
 
     kept_counted_by_another = tx.keeps_rule("nobody counts their own batch", counted_by_another)
     proved require kept_counted_by_another
+
+    // A panel's pieces are counted under its glaze batch for their color, so this also refuses one
+    // that was taken from another glaze batch.
+    tx.guard_rule("every accepted piece is in one place", pieces_add_up(before, after))
+
+    colors_match = panels.all_changes(before.panels, (_, _, now) => {
+      now is some(panel)
+        and panel.glazes.all(
+          (color, name) => glazes.get(name) is some(glaze) and color == glaze.color
+        )
+    })
+
+    tx.guard_rule("a panel stays, and its glaze batches have the right colors", colors_match)
+  }
+}
+
+// Whether, in each lot, the leftovers and the panels have gained just what the checkers accepted.
+fn pieces_add_up(before: State, after: State) -> Bool {
+  var unexplained = Map<Lot, Int>()
+  _ = after.leftovers.all_changes(before.leftovers, (lot, was, now) => {
+    unexplained.get_or_insert(lot, 0) += (now else 0) - (was else 0)
+    true
+  })
+
+  _ = after.panels.all_changes(before.panels, (_, was, now) => {
+    if was is some(panel) { add_reserved(edit unexplained, panel, -1) }
+    if now is some(panel) { add_reserved(edit unexplained, panel, 1) }
+    true
+  })
+
+  _ = after.batches.all_changes(before.batches, (_, was, now) => {
+    if was is some(batch) { unexplained.get_or_insert(batch.lot, 0) += batch.accepted() }
+    if now is some(batch) { unexplained.get_or_insert(batch.lot, 0) -= batch.accepted() }
+    true
+  })
+
+  unexplained.all((_, pieces) => pieces == 0)
+}
+
+fn add_reserved(edit totals: Map<Lot, Int>, panel: Panel, sign: Int) {
+  for kind, line in panel.lines {
+    if line.reserved == 0 { continue }
+    lot = panel.lot_for(kind) else panic("a reserved piece has a glaze batch")
+    totals.get_or_insert(lot, 0) += sign * line.reserved
   }
 }

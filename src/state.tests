@@ -1,0 +1,106 @@
+// These tests break each rule on purpose. The routes never do, so nothing else would notice if one
+// were weakened.
+import ./kits { Kind }
+
+const star = Kind { color: "green", shape: "star" }
+const stars = Lot { glaze: "green-1", shape: "star" }
+
+fn batch_of(cutter: Str, shape: Str = "star") -> Batch {
+  Batch {
+    cutter,
+    lot: Lot { ..stars, shape },
+    tiles: 1,
+    pieces_per_tile: 10,
+    expected_breakage: 0,
+    rate: 50,
+    claimed_at: Moment.epoch(),
+  }
+}
+
+fn ten_stars(glaze: Str) -> Panel {
+  var made = Panel("Fountain", Map.of_pairs([(star, 10)]))
+  made.set_glaze("green", glaze)
+  made
+}
+
+// Amina is cutting a batch of stars, and ten more are left over.
+fn sample() -> State {
+  var state = State {}
+  state.shapes.insert("star", Shape { pieces_per_tile: 10, rate: 50 })
+  state.workers.insert("amina", Worker { name: "amina", trades: Trades { skills: ["star"] } })
+  state.motifs.insert("rosette", Motif { design: Design {}, kit: Map() })
+  state.glazes.insert("green-1", Glaze { color: "green", tiles: 5 })
+  state.glazes.insert("green-2", Glaze { color: "green", tiles: 5 })
+  state.glazes.insert("white-1", Glaze { color: "white", tiles: 5 })
+  state.panels.insert("fountain", ten_stars("green-1"))
+  state.designs.insert("fountain", Design {})
+  state.batches.insert("first", batch_of("amina"))
+  state.leftovers.insert(stars, 10)
+  state
+}
+
+// Whether the rules let this user make this edit of the sample.
+fn is_allowed(user_id: Str, make_edit: fn(edit State)) -> Bool {
+  before = sample()
+  var after = copy before, tx = saved_state.fake_tx(user_id, Moment.epoch())
+  make_edit(edit after)
+  saved_state.run_rules(before, after, edit tx)
+  tx.broken_rule is none
+}
+
+fn accept(edit state: State, checker: Str, good: Size) {
+  count = Count { checker, good, unused_tiles: 0, counted_at: Moment.epoch() }
+  state.batches.put("first", Batch { ..batch_of("amina"), count })
+  state.leftovers.put(stars, 10 + good)
+}
+
+// Returns a panel that has ten stars, which it didn't get from any State.
+fn filled(glaze: Str) -> Panel {
+  var made = ten_stars(glaze), source: Leftovers = store.Table()
+  source.put(Lot { ..stars, glaze }, 10)
+  made.reserve(star, edit source)
+  made
+}
+
+test "what other rows refer to stays as it is" {
+  expect not is_allowed("master", state => state.shapes.remove("star"))
+  expect not is_allowed("master", state => state.workers.remove("amina"))
+  expect not is_allowed("master", state => state.motifs.remove("rosette"))
+  expect not is_allowed("master", state => state.designs.remove("fountain"))
+  expect not is_allowed("master", state => state.panels.remove("fountain"))
+  expect not is_allowed("master", state => state.glazes.put("green-1", Glaze {
+    color: "red",
+    tiles: 5,
+  }))
+}
+
+test "a cutter claims only shapes they're skilled in" {
+  expect is_allowed("amina", state => state.batches.insert("next", batch_of("amina")))
+  expect not is_allowed("amina", state => state.batches.insert("next", batch_of("amina", "kite")))
+  expect not is_allowed("badr", state => state.batches.insert("next", batch_of("amina")))
+}
+
+test "nobody counts their own batch" {
+  expect is_allowed("laila", state => accept(edit state, "laila", 7))
+  expect not is_allowed("amina", state => accept(edit state, each("amina", "laila"), 7))
+}
+
+test "pieces aren't made up, lost or reserved twice" {
+  expect not is_allowed("master", state => state.leftovers.put(stars, each(9, 11)))
+  expect not is_allowed("master", state => state.panels.put("fountain", filled("green-1")))
+  expect not is_allowed("laila", state => {
+    accept(edit state, "laila", 7)
+    state.leftovers.put(stars, 10)
+  })
+}
+
+test "a panel's pieces come from its own glaze batch, which has their color" {
+  glaze = each("green-1", "green-2")
+  was_allowed = is_allowed("master", state => {
+    state.leftovers.remove(stars)
+    state.panels.put("fountain", filled(glaze))
+  })
+
+  expect was_allowed == (glaze == "green-1")
+  expect not is_allowed("master", state => state.panels.put("fountain", ten_stars("white-1")))
+}

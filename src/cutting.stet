@@ -1,5 +1,6 @@
 // Decides what a cutter cuts next, and how much of it.
 import ./breakage
+import ./history
 import ./panel { Lot }
 import ./queue
 import ./state { Batch, State, Trades }
@@ -42,7 +43,8 @@ pub fn next_batch(state: State, cutter: Str, trades: Trades, now: Moment) -> Bat
 
   Gap { lot, pieces } = try most_needed(state, trades.skills)
   shape = state.shape(lot.shape)
-  expected_breakage = trades.starting_breakage_percent
+  expected_breakage =
+    history.cutter_breakage(state, cutter, lot.shape, trades.starting_breakage_percent)
   wanted = breakage.tiles_for(pieces, shape.pieces_per_tile, expected_breakage)
 
   // A tile can't be shared, so a batch has one even if that's over the cutter's limit.

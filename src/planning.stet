@@ -1,5 +1,5 @@
 // Gives panels their glaze batches and their pieces, and works out the tiles that they need.
-import ./breakage
+import ./history
 import ./panel { Lot, Panel }
 import ./queue { Queued }
 import ./shelves { Counts, Shelf, Yield, Yields }
@@ -46,7 +46,10 @@ pub fn outlook(state: State, waiting: [Queued]) -> Outlook {
 }
 
 fn workshop_yield(state: State, shape: Str) -> Yield {
-  Yield { per_tile: state.shape(shape).pieces_per_tile, breakage: breakage.usual_start }
+  Yield {
+    per_tile: state.shape(shape).pieces_per_tile,
+    breakage: history.workshop_breakage(state, shape),
+  }
 }
 
 // Returns the pieces that a panel needs in each color that has no glaze batch yet.

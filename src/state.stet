@@ -78,11 +78,20 @@ pub fn Batch.broken(self) -> Size {
 
 pub data BatchIndexes {
   uncounted: store.Index<Text>,  // by cutter
+  // These two have the counted batches that say something about breakage.
+  cut_shape: store.Index<Text>,
+  cut_by: store.Index<(Text, Text)>,  // by cutter and shape
 }
 
 pub BatchIndexes is store.Indexes<Text, Batch> {
   fn add_keys(edit self, _id: Text, batch: Batch) {
-    if batch.count is none { @uncounted.add(batch.cutter) }
+    match batch.count {
+      none => @uncounted.add(batch.cutter)
+      some(count) => if count.unused_tiles < batch.tiles {
+        @cut_shape.add(batch.lot.shape)
+        @cut_by.add((batch.cutter, batch.lot.shape))
+      }
+    }
   }
 }
 

@@ -15,8 +15,18 @@ pub fn as_cutter(state: State, id: Str) -> Trades {
   trades
 }
 
-pub fn sees_every_batch(state: State, caller: SignedIn<Text>) -> Bool {
+fn sees_every_batch(state: State, caller: SignedIn<Text>) -> Bool {
   caller.role >= master_role or trades_of(state, caller.id).is_checker
+}
+
+pub fn permit_listing_uncounted(state: State, caller: SignedIn<Text>) {
+  if not sees_every_batch(state, caller) { fail error.forbidden(code: "not_a_checker") }
+}
+
+// A worker's record of work is for them and the master.
+pub fn permit_record(state: State, caller: SignedIn<Text>, worker_id: Str) {
+  if caller.id != worker_id and caller.role < master_role { fail error.forbidden() }
+  if not state.workers.has(worker_id) { fail error.not_found() }
 }
 
 // Someone else's batch gets 404, as if it didn't exist.

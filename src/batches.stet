@@ -6,14 +6,17 @@ import server/verbs { Verbs }
 import ./access
 import ./counting
 import ./cutting
+import ./pages { Page, Paging }
 import ./state { Batch, Count, database, Glaze, State }
 
 // A cutter can work on while a checker is busy, but can't take the whole queue.
 const max_uncounted_batches = 3
 
 pub fn add_routes(edit router: http.Router<Text>) {
+  router.read("GET /batches/uncounted", list_uncounted)
   router.read("GET /batches/:id", show)
-  router.write("POST /batches", claim_batch)
+  router.read("GET /workers/:id/batches", list_for_cutter)
+  router.write("POST /batches", claim_next)
   router.write("POST /batches/:id/count", count_batch)
 }
 
@@ -61,7 +64,28 @@ fn show(caller: SignedIn<Text>, request: Request, id: Str) -> BatchView {
   database.read(request, state => view(state, id, access.batch(state, caller, id)))
 }
 
-fn claim_batch(caller: SignedIn<Text>, request: Request) -> Response {
+fn list_uncounted(caller: SignedIn<Text>, request: Request, paging: Paging) -> Page<BatchView> {
+  database.read(request, state => {
+    access.permit_listing_uncounted(state, caller)
+    rows = state.batches.all_by(it => it.uncounted)
+    pages.of(rows.page(paging.cursor, paging.limit, (id, batch) => view(state, id, batch)))
+  })
+}
+
+fn list_for_cutter(
+  caller: SignedIn<Text>,
+  request: Request,
+  id: Str,
+  paging: Paging,
+) -> Page<BatchView> {
+  database.read(request, state => {
+    access.permit_record(state, caller, id)
+    rows = state.batches.all_with_key(it => it.cutter, id).reversed()
+    pages.of(rows.page(paging.cursor, paging.limit, (key, batch) => view(state, key, batch)))
+  })
+}
+
+fn claim_next(caller: SignedIn<Text>, request: Request) -> Response {
   database.write(request, caller, (state, tx) => {
     trades = access.as_cutter(state, tx.user_id)
     if state.batches.count_by(it => it.uncounted, tx.user_id) >= max_uncounted_batches {

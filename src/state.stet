@@ -77,6 +77,7 @@ pub fn Batch.broken(self) -> Size {
 }
 
 pub data BatchIndexes {
+  cutter: store.Index<Text>,
   uncounted: store.Index<Text>,  // by cutter
   // These two have the counted batches that say something about breakage.
   cut_shape: store.Index<Text>,
@@ -85,6 +86,7 @@ pub data BatchIndexes {
 
 pub BatchIndexes is store.Indexes<Text, Batch> {
   fn add_keys(edit self, _id: Text, batch: Batch) {
+    @cutter.add(batch.cutter)
     match batch.count {
       none => @uncounted.add(batch.cutter)
       some(count) => if count.unused_tiles < batch.tiles {

@@ -17,6 +17,7 @@ import ./motifs
 import ./panels
 import ./shapes
 import ./state { database }
+import ./tile_needs
 import ./workers
 
 fn add_routes(edit router: http.Router<Text>) {
@@ -27,6 +28,7 @@ fn add_routes(edit router: http.Router<Text>) {
   glazes.add_routes(edit router)
   panels.add_routes(edit router)
   batches.add_routes(edit router)
+  tile_needs.add_routes(edit router)
   router.health("/healthz", () => true)
 }
 

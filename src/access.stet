@@ -2,6 +2,7 @@
 import error
 import server/http { SignedIn }
 import server/saved_state { Tx }
+import ./panel { Panel }
 import ./state { Batch, State, Trades }
 
 pub const master_role = 1
@@ -40,5 +41,16 @@ pub fn batch(state: State, caller: SignedIn<Text>, id: Str) -> Batch {
 pub fn permit_counting(state: State, tx: Tx) {
   if tx.role < master_role and not trades_of(state, tx.user_id).is_checker {
     fail error.forbidden(code: "not_a_checker")
+  }
+}
+
+pub fn permit_setting(state: State, tx: Tx) {
+  if not trades_of(state, tx.user_id).is_setter { fail error.forbidden(code: "not_a_setter") }
+}
+
+// The master can finish a panel or take it back for a setter who's away.
+pub fn permit_handling(panel: Panel, tx: Tx) {
+  if tx.role < master_role and panel.setter() != tx.user_id {
+    fail error.forbidden(code: "not_your_panel")
   }
 }

@@ -15,11 +15,19 @@ pub data Line { needed: Quantity, reserved: Size = 0 } where reserved <= needed
 
 pub fn Line.missing(self) -> Size { @needed - @reserved }
 
+pub type Stage = open | setting(setter: Text) | set(setter: Text)
+
 pub type Panel {
   pub readonly title: Text,
   pub readonly lines: Map<Kind, Line>,
   pub readonly glazes: Map<Text, Text> = Map(),  // the glaze batch for each color that has one yet
+  pub readonly stage: Stage = :open,
 }
+  // A setter only ever has a whole kit.
+  claim if @stage is :setting(_) | :set(_) {
+    every _, line in @lines { line.reserved == line.needed }
+  }
+
   // Every reserved piece is from the one glaze batch that the panel has for its color,
   claim every kind, line in @lines { line.reserved == 0 or @glazes.has(kind.color) }
 
@@ -54,13 +62,39 @@ pub fn Panel.is_complete(self) -> Bool {
   @lines.all((_, line) => line.missing() == 0)
 }
 
-pub type Status = cutting | offered
+pub type Status = cutting | offered | setting | set
 pub Status is Json
 
 pub fn Panel.status(self) -> Status {
-  claim (result is :offered) == every _, line in @lines { line.reserved == line.needed }
+  claim (result is :offered)
+    == (@stage is :open and every _, line in @lines { line.reserved == line.needed })
 
-  if @is_complete() { :offered } else { :cutting }
+  match @stage {
+    :open => if @is_complete() { :offered } else { :cutting }
+    :setting(_) => :setting
+    :set(_) => :set
+  }
+}
+
+pub fn Panel.setter(self) -> Text? {
+  if @stage is :setting(setter) | :set(setter) { setter } else { none }
+}
+
+pub type Refusal = not_offered | not_being_set
+
+pub fn Panel.start_setting(edit self, setter: Str) {
+  if @status() is not :offered { fail Refusal.not_offered }
+  @stage = :setting(setter)
+}
+
+pub fn Panel.give_back(edit self) {
+  if @stage is not :setting(_) { fail Refusal.not_being_set }
+  @stage = :open
+}
+
+pub fn Panel.finish_setting(edit self) {
+  :setting(setter) = @stage else fail Refusal.not_being_set
+  @stage = :set(setter)
 }
 
 // Where the panel's pieces of this kind have to come from.
@@ -110,6 +144,7 @@ pub fn Panel.reserve(edit self, kind: Kind, edit leftovers: Leftovers) {
 
 // Turns some reserved pieces back into leftovers.
 pub fn Panel.release(edit self, kind: Kind, count: Size, edit leftovers: Leftovers) {
+  require @stage is :open
   require @lines.get(kind) is some(line) and count <= line.reserved
   claim is_move(kind, old self, old leftovers, self, leftovers)
   claim @held(kind) == (old self).held(kind) - count

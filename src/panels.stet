@@ -1,11 +1,12 @@
-// The master enters panels, and anyone in the workshop can see how far along they are.
+// The master enters panels, and setters take those whose kits are whole.
 import error
 import json { Json }
 import server/http { Request, Response, SignedIn, Staff }
 import server/verbs { Verbs }
+import ./access
 import ./motifs
 import ./pages { Page, PageSize }
-import ./panel { Panel, Status }
+import ./panel { Panel, Refusal, Status }
 import ./planning
 import ./state { database, Design, State }
 
@@ -16,6 +17,9 @@ pub fn add_routes(edit router: http.Router<Text>) {
   router.read("GET /panels", list)
   router.read("GET /panels/:id", show)
   router.read("GET /panels/:id/design", show_design)
+  router.write("POST /panels/:id/take", start_setting)
+  router.write("POST /panels/:id/give-back", give_back)
+  router.write("POST /panels/:id/finish", finish_setting)
 
   // allow(mass-assignment): The master sets all of a Design.
   router.write("POST /panels", create)
@@ -24,7 +28,16 @@ pub fn add_routes(edit router: http.Router<Text>) {
 data LineView { shape: Text, color: Text, glaze: Text?, needed: Int, reserved: Int }
 LineView is Json { writes_null = true }
 
-data PanelView is Json { id: Text, title: Text, status: Status, missing: Int, kit: List<LineView> }
+data PanelView {
+  id: Text,
+  title: Text,
+  status: Status,
+  setter: Text?,
+  missing: Int,
+  kit: List<LineView>,
+}
+
+PanelView is Json { writes_null = true }
 
 fn view(id: Str, panel: Panel) -> PanelView {
   kit = panel.lines.map((kind, line) => LineView {
@@ -35,7 +48,14 @@ fn view(id: Str, panel: Panel) -> PanelView {
     reserved: line.reserved,
   })
 
-  PanelView { id, title: panel.title, status: panel.status(), missing: panel.missing(), kit }
+  PanelView {
+    id,
+    title: panel.title,
+    status: panel.status(),
+    setter: panel.setter(),
+    missing: panel.missing(),
+    kit,
+  }
 }
 
 fn look_up(state: State, id: Str) -> PanelView { view(id, error.found(state.panels.get(id))) }
@@ -76,5 +96,42 @@ fn create(master: Staff<Text>, request: Request, new: NewPanel) -> Response {
     state.designs.insert(id, new.design)
     planning.settle(edit state)
     http.json_of(201, look_up(state, id))
+  })
+}
+
+fn conflict(refusal: Refusal) -> error.Error {
+  match refusal {
+    :not_offered => error.conflict("That panel isn't on offer.", code: "not_offered")
+    :not_being_set => error.conflict("That panel isn't being set.", code: "not_being_set")
+  }
+}
+
+fn start_setting(caller: SignedIn<Text>, request: Request, id: Str) -> Response {
+  database.write(request, caller, (state, tx) => {
+    access.permit_setting(state, tx)
+    var panel = error.found(state.panels.get(id))
+    panel.start_setting(tx.user_id) catch refusal { fail conflict(refusal) }
+    state.panels.put(id, panel)
+    http.json_of(200, view(id, panel))
+  })
+}
+
+fn give_back(caller: SignedIn<Text>, request: Request, id: Str) -> Response {
+  database.write(request, caller, (state, tx) => {
+    var panel = error.found(state.panels.get(id))
+    access.permit_handling(panel, tx)
+    panel.give_back() catch refusal { fail conflict(refusal) }
+    state.panels.put(id, panel)
+    http.json_of(200, view(id, panel))
+  })
+}
+
+fn finish_setting(caller: SignedIn<Text>, request: Request, id: Str) -> Response {
+  database.write(request, caller, (state, tx) => {
+    var panel = error.found(state.panels.get(id))
+    access.permit_handling(panel, tx)
+    panel.finish_setting() catch refusal { fail conflict(refusal) }
+    state.panels.put(id, panel)
+    http.json_of(200, view(id, panel))
   })
 }

@@ -1,5 +1,8 @@
+import tasks
 import server/scenarios { kill, start }
-import ./scenes { add_panel, log_in, put_shape, with_server }
+import ./scenes {
+  add_panel, cut, hire, hire_cutter, log_in, open_workshop, put_shape, status_of, with_server,
+}
 
 with scenarios
 
@@ -28,5 +31,45 @@ test "a new panel isn't offered" {
     expect master.get("/panels?status=offered").int_at("items.size") == 0
     expect master.get("/panels?status=cutting").text_at("items.0.id") == id
     expect master.get("/panels").int_at("items.0.missing") == 1
+  })
+}
+
+test "a setter takes a whole kit, and only they or the master can give it back or finish it" {
+  with_server(() => {
+    master = open_workshop()
+    id = add_panel(master, [("star", "green", 10)])
+    amina = hire_cutter(master, "amina", 0)
+    omar = hire(master, "omar", `{"is_setter":true}`)
+    said = hire(master, "said", `{"is_setter":true}`)
+    _ = cut(amina, master, good: 9)
+    expect omar.post("/panels/{id}/take", "").text_at("error") == "not_offered"
+
+    _ = cut(amina, master, good: 1)
+    expect amina.post("/panels/{id}/take", "").text_at("error") == "not_a_setter"
+    expect omar.post("/panels/{id}/take", "").text_at("status") == "setting"
+    expect master.get("/panels?status=offered").int_at("items.size") == 0
+    for action in ["give-back", "finish"] {
+      expect said.post("/panels/{id}/{action}", "").text_at("error") == "not_your_panel"
+    }
+
+    expect master.post("/panels/{id}/give-back", "").text_at("status") == "offered"
+    _ = said.post("/panels/{id}/take", "")
+    expect said.post("/panels/{id}/finish", "").status() == 200
+    expect said.post("/panels/{id}/give-back", "").text_at("error") == "not_being_set"
+    expect status_of(master, id) == "set"
+  })
+}
+
+test "when two setters take a panel at the same moment, only one gets it" {
+  with_server(() => {
+    master = open_workshop()
+    id = add_panel(master, [("star", "green", 10)])
+    _ = cut(hire_cutter(master, "amina", 0), master, good: 10)
+    setters = ["omar", "said"].map(name => hire(master, name, `{"is_setter":true}`))
+    statuses = simulate(
+      only: [],
+      () => tasks.map_index(2, i => setters[i].post("/panels/{id}/take", "").status()),
+    )
+    expect statuses.sorted() == [200, 409]
   })
 }

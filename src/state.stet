@@ -172,6 +172,9 @@ pub State is saved_state.Stored {
     })
 
     tx.guard_rule("a panel stays, and its glaze batches have the right colors", colors_match)
+
+    set_is_final = panels.all_old_rows(before.panels, panel => panel.stage is not :set(_))
+    tx.guard_rule("a panel that's been set never changes", set_is_final)
   }
 }
 

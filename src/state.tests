@@ -41,7 +41,10 @@ fn sample() -> State {
 
 // Whether the rules let this user make this edit of the sample.
 fn is_allowed(user_id: Str, make_edit: fn(edit State)) -> Bool {
-  before = sample()
+  is_allowed_from(sample(), user_id, make_edit)
+}
+
+fn is_allowed_from(before: State, user_id: Str, make_edit: fn(edit State)) -> Bool {
   var after = copy before, tx = saved_state.fake_tx(user_id, Moment.epoch())
   make_edit(edit after)
   saved_state.run_rules(before, after, edit tx)
@@ -103,4 +106,16 @@ test "a panel's pieces come from its own glaze batch, which has their color" {
 
   expect was_allowed == (glaze == "green-1")
   expect not is_allowed("master", state => state.panels.put("fountain", ten_stars("white-1")))
+}
+
+test "a panel that's been set never changes" {
+  var before = sample(), fountain = filled("green-1")
+  fountain.start_setting("omar")
+  fountain.finish_setting()
+  before.panels.put("fountain", fountain)
+  expect not is_allowed_from(
+    before,
+    "master",
+    state => state.panels.put("fountain", filled("green-1")),
+  )
 }

@@ -15,7 +15,7 @@ pub data Line { needed: Quantity, reserved: Size = 0 } where reserved <= needed
 
 pub fn Line.missing(self) -> Size { @needed - @reserved }
 
-pub type Stage = open | setting(setter: Text) | set(setter: Text)
+pub type Stage = open | setting(setter: Text) | set(setter: Text) | canceled
 
 pub type Panel {
   pub readonly title: Text,
@@ -62,7 +62,7 @@ pub fn Panel.is_complete(self) -> Bool {
   @lines.all((_, line) => line.missing() == 0)
 }
 
-pub type Status = cutting | offered | setting | set
+pub type Status = cutting | offered | setting | set | canceled
 pub Status is Json
 
 pub fn Panel.status(self) -> Status {
@@ -73,6 +73,7 @@ pub fn Panel.status(self) -> Status {
     :open => if @is_complete() { :offered } else { :cutting }
     :setting(_) => :setting
     :set(_) => :set
+    :canceled => :canceled
   }
 }
 
@@ -80,7 +81,7 @@ pub fn Panel.setter(self) -> Text? {
   if @stage is :setting(setter) | :set(setter) { setter } else { none }
 }
 
-pub type Refusal = not_offered | not_being_set
+pub type Refusal = not_offered | not_being_set | not_open
 
 pub fn Panel.start_setting(edit self, setter: Str) {
   if @status() is not :offered { fail Refusal.not_offered }
@@ -154,4 +155,18 @@ pub fn Panel.release(edit self, kind: Kind, count: Size, edit leftovers: Leftove
   line = @lines[kind]
   @lines[kind] = Line { ..line, reserved: line.reserved - count }
   leftovers.put(lot, (leftovers.get(lot) else 0) + count)
+}
+
+// Turns all of a color's pieces back into leftovers, so that it can have another glaze batch.
+pub fn Panel.release_color(edit self, color: Str, edit leftovers: Leftovers) {
+  if @stage is not :open { fail Refusal.not_open }
+  for kind in @lines.keys() {
+    if kind.color == color { @release(kind, @lines[kind].reserved, edit leftovers) }
+  }
+}
+
+pub fn Panel.cancel(edit self, edit leftovers: Leftovers) {
+  if @stage is not :open { fail Refusal.not_open }
+  for kind in @lines.keys() { @release(kind, @lines[kind].reserved, edit leftovers) }
+  @stage = :canceled
 }

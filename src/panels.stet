@@ -5,6 +5,7 @@ import server/http { Request, Response, SignedIn, Staff }
 import server/verbs { Verbs }
 import ./access
 import ./motifs
+import ./names { Name }
 import ./pages { Page, PageSize }
 import ./panel { Panel, Refusal, Status }
 import ./planning
@@ -20,6 +21,8 @@ pub fn add_routes(edit router: http.Router<Text>) {
   router.write("POST /panels/:id/take", start_setting)
   router.write("POST /panels/:id/give-back", give_back)
   router.write("POST /panels/:id/finish", finish_setting)
+  router.write("POST /panels/:id/cancel", cancel)
+  router.write("PUT /panels/:id/glaze", change_glaze)
 
   // allow(mass-assignment): The master sets all of a Design.
   router.write("POST /panels", create)
@@ -103,6 +106,7 @@ fn conflict(refusal: Refusal) -> error.Error {
   match refusal {
     :not_offered => error.conflict("That panel isn't on offer.", code: "not_offered")
     :not_being_set => error.conflict("That panel isn't being set.", code: "not_being_set")
+    :not_open => error.conflict("That panel is with a setter, set or canceled.", code: "not_open")
   }
 }
 
@@ -133,5 +137,41 @@ fn finish_setting(caller: SignedIn<Text>, request: Request, id: Str) -> Response
     panel.finish_setting() catch refusal { fail conflict(refusal) }
     state.panels.put(id, panel)
     http.json_of(200, view(id, panel))
+  })
+}
+
+fn cancel(master: Staff<Text>, request: Request, id: Str) -> Response {
+  database.write(request, master, (state, _) => {
+    var panel = error.found(state.panels.get(id))
+    panel.cancel(edit state.leftovers) catch refusal { fail conflict(refusal) }
+    state.panels.put(id, panel)
+    planning.settle(edit state)
+    http.json_of(200, view(id, panel))
+  })
+}
+
+data GlazeChoice is Json { glaze: Name }
+
+// The master may pick a glaze batch that looks too small, since they may know better.
+fn change_glaze(master: Staff<Text>, request: Request, id: Str, choice: GlazeChoice) -> Response {
+  database.write(request, master, (state, _) => {
+    var panel = error.found(state.panels.get(id))
+    glaze = state.glazes.get(choice.glaze)
+      else fail error.bad_request("That glaze batch hasn't been entered.", code: "unknown_glaze")
+    has_color = panel.lines.any((kind, _) => kind.color == glaze.color)
+    error.check(has_color, "The panel has no pieces of that color.", code: "wrong_color")
+
+    // Naming the glaze batch that it has mustn't put its pieces up for other panels.
+    if panel.glazes.get(glaze.color) != choice.glaze {
+      panel.release_color(glaze.color, edit state.leftovers) catch refusal {
+        fail conflict(refusal)
+      }
+
+      panel.set_glaze(glaze.color, choice.glaze)
+      state.panels.put(id, panel)
+      planning.settle(edit state)
+    }
+
+    http.json_of(200, look_up(state, id))
   })
 }

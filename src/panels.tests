@@ -1,7 +1,8 @@
 import tasks
 import server/scenarios { kill, start }
 import ./scenes {
-  add_panel, cut, hire, hire_cutter, log_in, open_workshop, put_shape, status_of, with_server,
+  add_glaze, add_panel, claim_batch, cut, hire, hire_cutter, log_in, open_workshop, put_shape,
+  status_of, with_server,
 }
 
 with scenarios
@@ -71,5 +72,46 @@ test "when two setters take a panel at the same moment, only one gets it" {
       () => tasks.map_index(2, i => setters[i].post("/panels/{id}/take", "").status()),
     )
     expect statuses.sorted() == [200, 409]
+  })
+}
+
+test "a canceled panel's pieces go to other panels, unless a setter has them" {
+  with_server(() => {
+    master = open_workshop()
+    first = add_panel(master, [("star", "green", 10)])
+    _ = cut(hire_cutter(master, "amina", 0), master, good: 10)
+    second = add_panel(master, [("star", "green", 6)])
+    expect master.post("/panels/{first}/cancel", "").text_at("status") == "canceled"
+    expect master.get("/leftovers").int_at("items.0.pieces") == 4
+
+    expect hire(master, "omar", `{"is_setter":true}`).post("/panels/{second}/take", "").status()
+      == 200
+    for id in [first, second] {
+      expect master.post("/panels/{id}/cancel", "").text_at("error") == "not_open"
+    }
+  })
+}
+
+test "a panel whose glaze batch runs out starts that color again from another" {
+  with_server(() => {
+    master = open_workshop()
+    _ = add_glaze(master, "blue-1", "blue", 2)
+    id = add_panel(master, [("star", "blue", 18), ("kite", "green", 10)])
+    amina = hire_cutter(master, "amina", 0)
+    _ = cut(amina, master, good: 15)
+    _ = cut(amina, master, good: 10)
+    _ = add_glaze(master, "blue-2", "blue", 50)
+    expect claim_batch(amina).text_at("error") == "no_work"
+
+    path = "/panels/{id}/glaze"
+    expect master.put(path, `{"glaze":"blue-1"}`).int_at("missing") == 3
+    expect master.put(path, `{"glaze":"blue-2"}`).int_at("missing") == 18
+    expect master.get("/leftovers").json_at("items")
+      == `[{"glaze":"blue-1","color":"blue","shape":"star","pieces":15}]`
+    expect claim_batch(amina).text_at("glaze") == "blue-2"
+
+    expect master.put(path, `{"glaze":"red-1"}`).text_at("error") == "unknown_glaze"
+    _ = add_glaze(master, "red-1", "red", 50)
+    expect master.put(path, `{"glaze":"red-1"}`).text_at("error") == "wrong_color"
   })
 }

@@ -1,4 +1,5 @@
-// A checker counts a batch's good pieces, which then go to panels or stay as leftovers.
+// A checker counts a batch's good pieces, which earn their cutter pay, and go to panels or stay
+// as leftovers.
 import error
 import ./planning
 import ./state { Batch, Count, Glaze, State }
@@ -26,6 +27,11 @@ pub fn record(edit state: State, id: Str, count: Count) {
 
   check_fits(batch, count)
   state.batches.put(id, Batch { ..batch, count })
+
+  var ledger = state.ledger(batch.cutter)
+  ledger.pieces += count.good
+  ledger.earned += count.good * batch.rate
+  state.ledgers.put(batch.cutter, ledger)
 
   glaze = state.glaze(batch.lot.glaze)
   state.glazes.put(batch.lot.glaze, Glaze { ..glaze, tiles: glaze.tiles + count.unused_tiles })

@@ -15,6 +15,7 @@ import ./batches
 import ./glazes
 import ./motifs
 import ./panels
+import ./pay
 import ./shapes
 import ./state { database }
 import ./tile_needs
@@ -29,6 +30,7 @@ fn add_routes(edit router: http.Router<Text>) {
   panels.add_routes(edit router)
   batches.add_routes(edit router)
   tile_needs.add_routes(edit router)
+  pay.add_routes(edit router)
   router.health("/healthz", () => true)
 }
 

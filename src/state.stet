@@ -97,6 +97,18 @@ pub BatchIndexes is store.Indexes<Text, Batch> {
   }
 }
 
+// A cutter's running totals. Money is in centimes.
+pub data Ledger { pieces: Int = 0, earned: Int = 0, paid: Int = 0 }
+
+pub type Amount = Int where it >= 1
+
+pub data Payout { cutter: Text, amount: Amount, paid_at: Moment }
+pub data PayoutIndexes { cutter: store.Index<Text> }
+
+pub PayoutIndexes is store.Indexes<Text, Payout> {
+  fn add_keys(edit self, _id: Text, payout: Payout) { @cutter.add(payout.cutter) }
+}
+
 pub type State {
   pub shapes: store.Table<Text, Shape> = store.Table(),  // by name
   pub workers: store.Table<Text, Worker> = store.Table(),  // by account id
@@ -106,11 +118,15 @@ pub type State {
   pub designs: store.Table<Text, Design> = store.Table(),  // by panel id
   pub batches: store.Table<Text, Batch, store.InMemory, BatchIndexes> = store.Table(),
   pub leftovers: Leftovers = store.Table(),
+  pub ledgers: store.Table<Text, Ledger> = store.Table(),  // by cutter
+  pub payouts: store.Table<Text, Payout, store.InMemory, PayoutIndexes> = store.Table(),
 }
 
 pub State is store.Tables
 
 pub const database = saved_state.Database<State>.new()
+
+pub fn State.ledger(self, cutter: Str) -> Ledger { @ledgers.get(cutter) else Ledger {} }
 
 // These are for a name that came from another row.
 pub fn State.shape(self, name: Str) -> Shape { @shapes.get(name) else panic("shapes are kept") }
@@ -121,7 +137,18 @@ pub State is saved_state.Stored {
 
   fn rules(before: State, after: State, edit tx: Tx) {
     // A new table won't compile until it's listed here. Give it a rule, or write `name: _`.
-    State { shapes, workers, motifs, glazes, panels, designs, batches, leftovers: _ } = after
+    State {
+      shapes,
+      workers,
+      motifs,
+      glazes,
+      panels,
+      designs,
+      batches,
+      leftovers: _,
+      ledgers,
+      payouts,
+    } = after
 
     shapes_stay = shapes.all_changes(before.shapes, (_, _, shape) => shape is not none)
     tx.guard_rule("a shape is never removed", shapes_stay)
@@ -175,6 +202,57 @@ pub State is saved_state.Stored {
 
     set_is_final = panels.all_old_rows(before.panels, panel => panel.stage is not :set(_))
     tx.guard_rule("a panel that's been set never changes", set_is_final)
+
+    terms_stay = batches.all_changes(before.batches, (_, was, now) => {
+      claimed = was else return true
+      now is some(batch) and batch == Batch { ..claimed, count: batch.count }
+    })
+
+    kept_terms_stay = tx.keeps_rule("a batch keeps its cutter and its rate", terms_stay)
+    proved require kept_terms_stay
+
+    pieces_credited = batches.totals_match(
+      before.batches,
+      key: batch => batch.cutter,
+      amount: batch => batch.count?.good else 0,
+      totals: ledgers,
+      totals_before: before.ledgers,
+      total: ledger => ledger.pieces,
+    )
+    kept_pieces_credited =
+      tx.keeps_rule("a cutter is credited with the pieces accepted", pieces_credited)
+    proved require kept_pieces_credited
+
+    earnings_add_up = batches.totals_match(
+      before.batches,
+      key: batch => batch.cutter,
+      amount: batch => (batch.count?.good else 0) * batch.rate,
+      totals: ledgers,
+      totals_before: before.ledgers,
+      total: ledger => ledger.earned,
+    )
+    kept_earnings_add_up =
+      tx.keeps_rule("a cutter earns the rate for each piece accepted", earnings_add_up)
+    proved require kept_earnings_add_up
+
+    payouts_add_up = payouts.all_old_rows(before.payouts, _ => false)
+      and payouts.totals_match(
+        before.payouts,
+        key: payout => payout.cutter,
+        amount: payout => payout.amount,
+        totals: ledgers,
+        totals_before: before.ledgers,
+        total: ledger => ledger.paid,
+      )
+    kept_payouts_add_up = tx.keeps_rule("every payout stays on the ledger", payouts_add_up)
+    proved require kept_payouts_add_up
+
+    never_overpaid = ledgers.all_changes(before.ledgers, (_, was, now) => {
+      now is some(ledger) and (ledger.paid == (was?.paid else 0) or ledger.paid <= ledger.earned)
+    })
+
+    kept_never_overpaid = tx.keeps_rule("a payout is never more than what's owed", never_overpaid)
+    proved require kept_never_overpaid
   }
 }
 

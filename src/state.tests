@@ -55,6 +55,7 @@ fn accept(edit state: State, checker: Str, good: Size) {
   count = Count { checker, good, unused_tiles: 0, counted_at: Moment.epoch() }
   state.batches.put("first", Batch { ..batch_of("amina"), count })
   state.leftovers.put(stars, 10 + good)
+  state.ledgers.put("amina", Ledger { pieces: good, earned: good * 50 })
 }
 
 // Returns a panel that has ten stars, which it didn't get from any State.
@@ -118,4 +119,30 @@ test "a panel that's been set never changes" {
     "master",
     state => state.panels.put("fountain", filled("green-1")),
   )
+}
+
+test "a cutter earns exactly the pieces accepted, at the batch's rate" {
+  (pieces, earned) = each((7, 349), (7, 351), (6, 350))
+  expect not is_allowed("laila", state => {
+    accept(edit state, "laila", 7)
+    state.ledgers.put("amina", Ledger { pieces, earned })
+  })
+
+  expect not is_allowed("master", state => state.batches.put("first", Batch {
+    ..batch_of("amina"),
+    rate: 1,
+  }))
+}
+
+fn pay_amina(edit state: State, amount: Amount, recorded: Int) {
+  state.payouts.insert("payday", Payout { cutter: "amina", amount, paid_at: Moment.epoch() })
+  state.ledgers.put("amina", Ledger { ..state.ledger("amina"), paid: recorded })
+}
+
+test "a payout is recorded in full, and is never more than what's owed" {
+  var before = sample()
+  accept(edit before, "laila", 7)
+  expect is_allowed_from(before, "master", state => pay_amina(edit state, 350, 350))
+  expect not is_allowed_from(before, "master", state => pay_amina(edit state, 351, 351))
+  expect not is_allowed_from(before, "master", state => pay_amina(edit state, 350, 0))
 }

@@ -1,7 +1,8 @@
 // Cutters claim batches of pieces to cut, and checkers count them.
 import error
 import json { Json }
-import server/http { Request, Response, SignedIn }
+import server/http { Request, Response, SignedIn, Staff }
+import server/saved_state { Tx }
 import server/verbs { Verbs }
 import ./access
 import ./counting
@@ -18,6 +19,7 @@ pub fn add_routes(edit router: http.Router<Text>) {
   router.read("GET /workers/:id/batches", list_for_cutter)
   router.write("POST /batches", claim_next)
   router.write("POST /batches/:id/count", count_batch)
+  router.write("PUT /batches/:id/count", correct_count)
 }
 
 data CountView { checker: Text, good: Int, broken: Int, unused_tiles: Int, counted_at: Moment }
@@ -105,17 +107,21 @@ fn claim_next(caller: SignedIn<Text>, request: Request) -> Response {
 
 data CountForm is Json { good: Size, unused_tiles: Size = 0 }
 
+fn CountForm.made_in(self, tx: Tx) -> Count {
+  Count { checker: tx.user_id, good: @good, unused_tiles: @unused_tiles, counted_at: tx.now }
+}
+
 fn count_batch(caller: SignedIn<Text>, request: Request, id: Str, form: CountForm) -> Response {
   database.write(request, caller, (state, tx) => {
     access.permit_counting(state, tx)
-    count = Count {
-      checker: tx.user_id,
-      good: form.good,
-      unused_tiles: form.unused_tiles,
-      counted_at: tx.now,
-    }
+    counting.record(edit state, id, form.made_in(tx))
+    http.json_of(200, view(state, id, error.found(state.batches.get(id))))
+  })
+}
 
-    counting.record(edit state, id, count)
+fn correct_count(master: Staff<Text>, request: Request, id: Str, form: CountForm) -> Response {
+  database.write(request, master, (state, tx) => {
+    counting.correct(edit state, id, form.made_in(tx))
     http.json_of(200, view(state, id, error.found(state.batches.get(id))))
   })
 }

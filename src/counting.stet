@@ -1,7 +1,10 @@
 // A checker counts a batch's good pieces, which earn their cutter pay, and go to panels or stay
 // as leftovers.
 import error
+import ./kits { Kind }
+import ./panel { Lot, Status }
 import ./planning
+import ./queue
 import ./state { Batch, Count, Glaze, State }
 
 fn check_fits(batch: Batch, count: Count) {
@@ -20,24 +23,61 @@ fn check_fits(batch: Batch, count: Count) {
 
 pub fn record(edit state: State, id: Str, count: Count) {
   batch = error.found(state.batches.get(id))
-  if batch.cutter == count.checker { fail error.forbidden(code: "own_batch") }
   if batch.count is not none {
     fail error.conflict("That batch has been counted.", code: "already_counted")
   }
 
+  apply(edit state, id, count)
+}
+
+pub fn correct(edit state: State, id: Str, count: Count) {
+  batch = error.found(state.batches.get(id))
+  if batch.count is none {
+    fail error.conflict("That batch hasn't been counted.", code: "not_counted")
+  }
+
+  apply(edit state, id, count)
+}
+
+// Moves pay, tiles and pieces by the difference between this count and the batch's last, if any.
+fn apply(edit state: State, id: Str, count: Count) {
+  batch = error.found(state.batches.get(id))
+  if batch.cutter == count.checker { fail error.forbidden(code: "own_batch") }
   check_fits(batch, count)
   state.batches.put(id, Batch { ..batch, count })
 
+  gain = count.good - batch.accepted()
   var ledger = state.ledger(batch.cutter)
-  ledger.pieces += count.good
-  ledger.earned += count.good * batch.rate
+  ledger.pieces += gain
+  ledger.earned += gain * batch.rate
   state.ledgers.put(batch.cutter, ledger)
 
   glaze = state.glaze(batch.lot.glaze)
-  state.glazes.put(batch.lot.glaze, Glaze { ..glaze, tiles: glaze.tiles + count.unused_tiles })
-  if count.good > 0 {
-    state.leftovers.put(batch.lot, (state.leftovers.get(batch.lot) else 0) + count.good)
-  }
+  tiles = Size.of(glaze.tiles + count.unused_tiles - (batch.count?.unused_tiles else 0))
+    else fail error.conflict("Those tiles are no longer on the shelf.", code: "tiles_in_use")
+  state.glazes.put(batch.lot.glaze, Glaze { ..glaze, tiles })
+
+  if gain < 0 { free_up(edit state, batch.lot, -gain) }
+  left = Size.of((state.leftovers.get(batch.lot) else 0) + gain)
+    else fail error.conflict("Those pieces have gone to a setter.", code: "pieces_in_use")
+  if left == 0 { state.leftovers.remove(batch.lot) } else { state.leftovers.put(batch.lot, left) }
 
   planning.settle(edit state)
+}
+
+// Takes pieces back from panels until there are `wanted` leftovers, or only setters have any. It
+// starts at the back of the queue, and comes to the panels that are on offer last.
+fn free_up(edit state: State, lot: Lot, wanted: Int) {
+  kind = Kind { color: state.glaze(lot.glaze).color, shape: lot.shape }
+  offered = state.panels.all_with_key(it => it.status, Status.offered.name).keys()
+  for id in (offered + queue.in_order(state).map(queued => queued.id)).reversed() {
+    lacking = wanted - (state.leftovers.get(lot) else 0)
+    if lacking <= 0 { return }
+
+    var panel = state.panels.get(id) else panic("it was just listed")
+    line = panel.lines.get(kind) else continue
+    if panel.lot_for(kind) != lot or line.reserved == 0 { continue }
+    panel.release(kind, min(line.reserved, lacking), edit state.leftovers)
+    state.panels.put(id, panel)
+  }
 }

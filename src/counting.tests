@@ -1,7 +1,8 @@
+import json
 import tasks
 import server/scenarios
 import ./scenes {
-  add_glaze, add_panel, claim_batch, count, cut, glaze_of, hire, hire_cutter, open_workshop,
+  add_glaze, add_panel, claim_batch, count, cut, glaze_of, hire, hire_cutter, id_of, open_workshop,
   status_of, with_server,
 }
 
@@ -90,5 +91,56 @@ test "when two checkers count one batch at the same moment, only one count stand
     statuses = simulate(only: [], () => tasks.map_index(2, i => count(checkers[i], id, 5).status()))
     expect statuses.sorted() == [200, 409]
     expect master.get("/panels/{panel}").int_at("missing") == 5
+  })
+}
+
+test "a lower count takes leftovers, then pieces from the queue, and then withdraws an offer" {
+  with_server(() => {
+    master = open_workshop()
+    whole = add_panel(master, [("star", "green", 5)])
+    amina = hire_cutter(master, "amina", 0)
+    path = "/batches/{cut(amina, master, good: 10).text_at("id")}/count"
+    partial = add_panel(master, [("star", "green", 3), ("kite", "green", 9)])
+
+    for (good, whole_lacks, partial_lacks) in [(8, 0, 9), (6, 0, 11), (4, 1, 12), (10, 0, 9)] {
+      expect master.put(path, json.object().put("good", good).finish()).status() == 200
+      expect master.get("/panels/{whole}").int_at("missing") == whole_lacks
+      expect (status_of(master, whole) == "offered") == (whole_lacks == 0)
+      expect master.get("/panels/{partial}").int_at("missing") == partial_lacks
+      expect master.get("/pay").int_at("items.0.earned_centimes") == good * 50
+    }
+  })
+}
+
+test "a correction can't take a setter's pieces, and one after payday leaves an advance" {
+  with_server(() => {
+    master = open_workshop()
+    panel = add_panel(master, [("star", "green", 5)])
+    amina = hire_cutter(master, "amina", 0)
+    id = claim_batch(amina).text_at("id")
+    path = "/batches/{id}/count"
+    expect master.put(path, `{"good":10}`).text_at("error") == "not_counted"
+
+    _ = count(master, id, 10)
+    _ = master.post("/workers/{id_of(amina)}/payouts", `{"amount_centimes":500}`)
+    _ = hire(master, "omar", `{"is_setter":true}`).post("/panels/{panel}/take", "")
+    expect master.put(path, `{"good":4}`).text_at("error") == "pieces_in_use"
+    expect master.get("/pay").int_at("items.0.owed_centimes") == 0
+
+    expect master.put(path, `{"good":5}`).status() == 200
+    expect master.get("/pay").int_at("items.0.owed_centimes") == -250
+  })
+}
+
+test "a correction takes back tiles that weren't really returned, if they're still there" {
+  with_server(() => {
+    master = open_workshop()
+    _ = add_panel(master, [("star", "green", 30)])
+    id = claim_batch(hire_cutter(master, "amina", 0)).text_at("id")
+    _ = count(master, id, 10, unused_tiles: 2)
+    _ = master.put("/glazes/green-1/tiles", `{"tiles":1}`)
+    expect master.put("/batches/{id}/count", `{"good":10}`).text_at("error") == "tiles_in_use"
+    expect master.put("/batches/{id}/count", `{"good":10,"unused_tiles":1}`).status() == 200
+    expect master.get("/glazes").int_at("items.0.tiles") == 0
   })
 }

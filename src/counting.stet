@@ -49,7 +49,7 @@ fn apply(edit state: State, id: Str, count: Count) {
   gain = count.good - batch.accepted()
   var ledger = state.ledger(batch.cutter)
   ledger.pieces += gain
-  ledger.earned += gain * batch.rate
+  ledger.earned += count.good * batch.rate - batch.accepted() * batch.rate
   state.ledgers.put(batch.cutter, ledger)
 
   glaze = state.glaze(batch.lot.glaze)

@@ -1,0 +1,61 @@
+// Tests of the whole server, which find each route by themselves.
+import server/access_test { Customer }
+import server/request_search
+import server/scenarios
+import ./scenes {
+  add_glaze, add_panel, claim_batch, cut, hire, hire_cutter, id_of, log_in, put_shape, with_server,
+}
+
+// Takes a panel from its design to its setter, with small numbers so that limits are in reach.
+// Everyone shares the one workshop, so what's tested is the roles.
+fn set_up_crew(name: Str) -> Customer {
+  master = log_in("master")
+  for shape in ["star", "kite"] { _ = put_shape(master, shape, 2, 50) }
+  for glaze in ["{name}-1", "{name}-2"] { _ = add_glaze(master, glaze, name, 6) }
+  pieces = "[\{\"shape\":\"star\",\"color\":\"{name}\",\"count\":2}]"
+  _ = master.post("/motifs", "\{\"name\":\"{name}\",\"design\":\{\"pieces\":{pieces}}}")
+
+  cutter = hire_cutter(master, "{name}-cutter", 0)
+  checker = hire(master, "{name}-checker", `{"is_checker":true}`)
+  setter = hire(master, "{name}-setter", `{"is_setter":true}`)
+  spare = hire_cutter(master, "{name}-spare", 0)
+
+  panels = List.filled_by(3, _ => add_panel(master, [("star", name, 2)]))
+  _ = master.put("/panels/{panels[2]}/glaze", "\{\"glaze\":\"{name}-2\"}")
+  for _ in 0..2 { _ = cut(cutter, checker, good: 2) }
+  batch = cut(cutter, checker, good: 1).text_at("id")
+  _ = master.put("/batches/{batch}/count", `{"good":2}`)
+  _ = master.post("/workers/{id_of(cutter)}/payouts", `{"amount_centimes":50}`)
+  for action in ["take", "give-back", "take", "finish"] {
+    _ = setter.post("/panels/{panels[0]}/{action}", "")
+  }
+
+  _ = setter.post("/panels/{panels[1]}/take", "")
+  _ = master.post("/panels/{add_panel(master, [("kite", name, 1)])}/cancel", "")
+  _ = add_panel(master, [("star", name, 1), ("kite", name, 2)])
+  _ = claim_batch(cutter)
+
+  Customer {
+    people: [master, cutter, checker, setter],
+    refused: [
+      (cutter, "POST PUT /* except /logout /password /login /batches"),
+      (checker, "POST PUT /* except /logout /password /login /batches/:id/count"),
+      (checker, "PUT /batches/:id/count"),
+      (
+        setter,
+        "POST PUT /* except /logout /password /login /panels/:id/take /panels/:id/give-back /panels/:id/finish",
+      ),
+    ] + [cutter, checker, setter].map(worker => (worker, "GET /pay /tile-needs /workers")),
+    leavers: [(spare, master.new_request("POST", "/workers/{id_of(spare)}/dismiss", ""))],
+  }
+}
+
+test "each route refuses strangers and the wrong trades" with scenarios {
+  set_time_limit(5m)
+  access_test.run(with_server, set_up_crew, [:shared("/*")])
+}
+
+test "no sequence of requests breaks a rule" (seed: request_search.Seed) with scenarios {
+  set_time_limit(5m)
+  request_search.run(with_server, seed, set_up_crew)
+}

@@ -13,12 +13,19 @@ fn Yield.tiles_for(self, shortfall: Int) -> Int {
   if shortfall > 0 { breakage.tiles_for(shortfall, @per_tile, @breakage) } else { 0 }
 }
 
+// At most how many tiles a new panel saves on a shape that has this shortfall, by using spare
+// pieces or by sharing a tile.
+fn Yield.most_saved(self, shortfall: Int) -> Int {
+  if shortfall > 0 { 1 } else { @tiles_for(-shortfall) }
+}
+
 // One glaze batch, and what's been promised from it.
 pub type Shelf {
   pub readonly glaze: Text,
   pub readonly tiles: Int,
   pub readonly tiles_needed: Int = 0,
   shortfalls: Counts = Map(),
+  most_saved: Int = 0,  // over all of the shapes
 }
 
 pub fn Shelf.new(glaze: Str, tiles: Int) -> Shelf { Shelf { glaze, tiles } }
@@ -28,7 +35,9 @@ pub fn Shelf.spare_tiles(self) -> Int { @tiles - @tiles_needed }
 // Records pieces that a panel wants, or with a negative number, pieces that needn't be cut.
 pub fn Shelf.add_demand(edit self, shape: Str, pieces: Int, yields: Yields) {
   edit shortfall = @shortfalls.get_or_insert(shape, 0)
-  @tiles_needed += yields[shape].tiles_for(shortfall + pieces) - yields[shape].tiles_for(shortfall)
+  cut = yields[shape]
+  @tiles_needed += cut.tiles_for(shortfall + pieces) - cut.tiles_for(shortfall)
+  @most_saved += cut.most_saved(shortfall + pieces) - cut.most_saved(shortfall)
   shortfall += pieces
 }
 
@@ -49,7 +58,11 @@ fn Shelf.pieces_to_cut(self, wanted: Counts, yields: Yields) -> Int? {
 // cutting. A tie goes to the one with the most spare tiles, which is least likely to run out.
 pub fn choose(shelves: [Shelf], wanted: Counts, yields: Yields) -> Int? {
   var offers = List<(Int, Int, Int)>()
+  from_scratch = wanted.map((shape, count) => yields[shape].tiles_for(count)).sum()
   for at, shelf in shelves {
+    // This only saves time. Years of old glaze batches are tried for every panel that's waiting.
+    if from_scratch - shelf.most_saved > max(shelf.spare_tiles(), 0) { continue }
+
     pieces = shelf.pieces_to_cut(wanted, yields) else continue
     offers.push((pieces, -shelf.spare_tiles(), at))
   }

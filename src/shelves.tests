@@ -29,3 +29,17 @@ test "leftovers are used before new tiles" {
 test "a tie goes to the most spare tiles, and then to the first" {
   expect choose([shelf(50, promised: 60), shelf(30), shelf(30)], stars(20), yields()) == 1
 }
+
+test "the shortcut never skips a glaze batch that would do" {
+  for tiles in 0..8 {
+    for promised in 0..8 {
+      for leftovers in 0..12 {
+        for count in 1..12 {
+          only = shelf(tiles, promised, leftovers)
+          expect (choose([only], stars(count), yields()) is none)
+            == (only.pieces_to_cut(stars(count), yields()) is none)
+        }
+      }
+    }
+  }
+}

@@ -23,15 +23,19 @@ import ./workers
 
 fn add_routes(edit router: http.Router<Text>) {
   accounts.add_routes(edit router)
-  shapes.add_routes(edit router)
   workers.add_routes(edit router)
   motifs.add_routes(edit router)
-  glazes.add_routes(edit router)
-  panels.add_routes(edit router)
-  batches.add_routes(edit router)
-  tile_needs.add_routes(edit router)
   pay.add_routes(edit router)
   router.health("/healthz", () => true)
+
+  // These plan the whole queue, which can take half a second when it's full.
+  router.with(http.Options { cpu: 2s }, group => {
+    shapes.add_routes(edit group)
+    glazes.add_routes(edit group)
+    panels.add_routes(edit group)
+    batches.add_routes(edit group)
+    tile_needs.add_routes(edit group)
+  })
 }
 
 fn sign_in(request: http.SignInRequest) -> auth.SignIn<Text> {

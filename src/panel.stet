@@ -109,7 +109,8 @@ pub fn Panel.lot_for(self, kind: Kind) -> Lot? {
 }
 
 pub fn Panel.set_glaze(edit self, color: Str, glaze: Str) {
-  require @lines.all((kind, line) => kind.color != color or line.reserved == 0)
+  require not @glazes.has(color)
+    or @lines.all((kind, line) => kind.color != color or line.reserved == 0)
 
   @glazes[color] = glaze
 }

@@ -1,4 +1,4 @@
-// The stored data, and the rules that every change to it has to follow.
+// The stored data, and the list of rules that every change to it has to follow.
 import json { Json }
 import server/saved_state { Tx }
 import server/store
@@ -6,6 +6,7 @@ import ./breakage { Breakage, PiecesPerTile }
 import ./kits { Kit, Quantity }
 import ./names { Name }
 import ./panel { Leftovers, Lot, Panel }
+import ./rules
 
 // What a cutter earns for one good piece, in centimes.
 pub type Rate = Int where 0 <= it <= 1_000_000
@@ -135,154 +136,49 @@ pub fn State.glaze(self, name: Str) -> Glaze { @glazes.get(name) else panic("gla
 pub State is saved_state.Stored {
   keeps_members = true
 
+  // Every change is tested against all of these. Those with a `proved require` are also proved for
+  // every route.
   fn rules(before: State, after: State, edit tx: Tx) {
-    // A new table won't compile until it's listed here. Give it a rule, or write `name: _`.
-    State {
-      shapes,
-      workers,
-      motifs,
-      glazes,
-      panels,
-      designs,
-      batches,
-      leftovers: _,
-      ledgers,
-      payouts,
-    } = after
-
-    shapes_stay = shapes.all_changes(before.shapes, (_, _, shape) => shape is not none)
-    tx.guard_rule("a shape is never removed", shapes_stay)
-
-    // Someone who has left may still be owed pay.
-    workers_stay = workers.all_changes(before.workers, (_, _, worker) => worker is not none)
-    tx.guard_rule("a worker is never removed", workers_stay)
-
-    // Kits are worked out once, so one would go stale if a motif inside it changed.
-    tx.guard_rule("a motif never changes", motifs.all_old_rows(before.motifs, _ => false))
-    tx.guard_rule("a design never changes", designs.all_old_rows(before.designs, _ => false))
-
-    colors_stay = glazes.all_changes(before.glazes, (_, was, now) => {
-      was is none or now?.color == was?.color
-    })
-
-    tx.guard_rule("a glaze batch keeps its color", colors_stay)
-
-    only_skilled = batches.all_changes(before.batches, (_, was, now) => match (was, now) {
-      (none, some(batch)) => batch.cutter == tx.user_id
-        and workers.get(batch.cutter) is some(cutter)
-        and cutter.trades.skills.any(skill => skill == batch.lot.shape)
-      else => true
-    })
-
-    kept_only_skilled =
-      tx.keeps_rule("a cutter claims only shapes they're skilled in", only_skilled)
-    proved require kept_only_skilled
-
-    counted_by_another = batches.all_changes(before.batches, (_, was, now) => {
-      batch = now else return true
-      batch.count == was?.count
-        or (batch.count?.checker == tx.user_id and batch.cutter != tx.user_id)
-    })
-
-    kept_counted_by_another = tx.keeps_rule("nobody counts their own batch", counted_by_another)
-    proved require kept_counted_by_another
-
-    // A panel's pieces are counted under its glaze batch for their color, so this also refuses one
-    // that was taken from another glaze batch.
-    tx.guard_rule("every accepted piece is in one place", pieces_add_up(before, after))
-
-    colors_match = panels.all_changes(before.panels, (_, _, now) => {
-      now is some(panel)
-        and panel.glazes.all(
-          (color, name) => glazes.get(name) is some(glaze) and color == glaze.color
-        )
-    })
-
-    tx.guard_rule("a panel stays, and its glaze batches have the right colors", colors_match)
-
-    set_is_final = panels.all_old_rows(before.panels, panel => panel.stage is not :set(_))
-    tx.guard_rule("a panel that's been set never changes", set_is_final)
-
-    terms_stay = batches.all_changes(before.batches, (_, was, now) => {
-      claimed = was else return true
-      now is some(batch) and batch == Batch { ..claimed, count: batch.count }
-    })
-
-    kept_terms_stay = tx.keeps_rule("a batch keeps its cutter and its rate", terms_stay)
-    proved require kept_terms_stay
-
-    pieces_credited = batches.totals_match(
-      before.batches,
-      key: batch => batch.cutter,
-      amount: batch => batch.count?.good else 0,
-      totals: ledgers,
-      totals_before: before.ledgers,
-      total: ledger => ledger.pieces,
+    tx.guard_rule(
+      "shapes, workers and glaze colors stay on the books",
+      rules.catalog_stays(before, after),
     )
-    kept_pieces_credited =
-      tx.keeps_rule("a cutter is credited with the pieces accepted", pieces_credited)
-    proved require kept_pieces_credited
-
-    earnings_add_up = batches.totals_match(
-      before.batches,
-      key: batch => batch.cutter,
-      amount: batch => (batch.count?.good else 0) * batch.rate,
-      totals: ledgers,
-      totals_before: before.ledgers,
-      total: ledger => ledger.earned,
+    tx.guard_rule("a motif or a design never changes", rules.designs_stay(before, after))
+    tx.guard_rule(
+      "a panel stays, with glazes of the right colors",
+      rules.colors_match(before, after),
     )
-    kept_earnings_add_up =
-      tx.keeps_rule("a cutter earns the rate for each piece accepted", earnings_add_up)
-    proved require kept_earnings_add_up
+    tx.guard_rule("a panel that's been set never changes", rules.set_panels_stay(before, after))
+    tx.guard_rule("every accepted piece is in one place", rules.pieces_add_up(before, after))
 
-    payouts_add_up = payouts.all_old_rows(before.payouts, _ => false)
-      and payouts.totals_match(
-        before.payouts,
-        key: payout => payout.cutter,
-        amount: payout => payout.amount,
-        totals: ledgers,
-        totals_before: before.ledgers,
-        total: ledger => ledger.paid,
-      )
-    kept_payouts_add_up = tx.keeps_rule("every payout stays on the ledger", payouts_add_up)
-    proved require kept_payouts_add_up
+    skilled = tx.keeps_rule(
+      "a cutter claims only shapes they're skilled in",
+      rules.claims_are_skilled(before, after, tx.user_id),
+    )
+    proved require skilled
 
-    never_overpaid = ledgers.all_changes(before.ledgers, (_, was, now) => {
-      now is some(ledger) and (ledger.paid == (was?.paid else 0) or ledger.paid <= ledger.earned)
-    })
+    impartial = tx.keeps_rule(
+      "nobody counts their own batch",
+      rules.counted_by_another(before, after, tx.user_id),
+    )
+    proved require impartial
 
-    kept_never_overpaid = tx.keeps_rule("a payout is never more than what's owed", never_overpaid)
-    proved require kept_never_overpaid
-  }
-}
+    same_terms = tx.keeps_rule("a batch keeps its cutter and rate", rules.terms_stay(before, after))
+    proved require same_terms
 
-// Whether, in each lot, the leftovers and the panels have gained just what the checkers accepted.
-fn pieces_add_up(before: State, after: State) -> Bool {
-  var unexplained = Map<Lot, Int>()
-  _ = after.leftovers.all_changes(before.leftovers, (lot, was, now) => {
-    unexplained.get_or_insert(lot, 0) += (now else 0) - (was else 0)
-    true
-  })
+    credited =
+      tx.keeps_rule("each accepted piece is credited", rules.pieces_are_credited(before, after))
+    proved require credited
 
-  _ = after.panels.all_changes(before.panels, (_, was, now) => {
-    if was is some(panel) { add_reserved(edit unexplained, panel, -1) }
-    if now is some(panel) { add_reserved(edit unexplained, panel, 1) }
-    true
-  })
+    earned =
+      tx.keeps_rule("each accepted piece earns its rate", rules.earnings_add_up(before, after))
+    proved require earned
 
-  _ = after.batches.all_changes(before.batches, (_, was, now) => {
-    if was is some(batch) { unexplained.get_or_insert(batch.lot, 0) += batch.accepted() }
-    if now is some(batch) { unexplained.get_or_insert(batch.lot, 0) -= batch.accepted() }
-    true
-  })
+    recorded = tx.keeps_rule("each payout stays on the ledger", rules.payouts_add_up(before, after))
+    proved require recorded
 
-  unexplained.all((_, pieces) => pieces == 0)
-}
-
-fn add_reserved(edit totals: Map<Lot, Int>, panel: Panel, sign: Int) {
-  for kind, line in panel.lines {
-    if line.reserved == 0 { continue }
-    lot = panel.lot_for(kind) else panic("a reserved piece has a glaze batch")
-    totals.get_or_insert(lot, 0) += sign * line.reserved
+    owed =
+      tx.keeps_rule("no payout is more than what's owed", rules.payouts_were_owed(before, after))
+    proved require owed
   }
 }

@@ -1,0 +1,128 @@
+// What each rule in `State.rules` means. They compare the stored data before and after a change.
+import ./panel { Lot, Panel }
+import ./state { Batch, State }
+
+pub fn catalog_stays(before: State, after: State) -> Bool {
+  after.shapes.all_changes(before.shapes, (_, _, shape) => shape is not none)
+    and after.workers.all_changes(before.workers, (_, _, worker) => worker is not none)
+    and after.glazes.all_changes(
+      before.glazes,
+      (_, was, now) => was is none or now?.color == was?.color,
+    )
+}
+
+// Kits are worked out once, so one would go stale if a motif inside it changed.
+pub fn designs_stay(before: State, after: State) -> Bool {
+  after.motifs.all_old_rows(before.motifs, _ => false)
+    and after.designs.all_old_rows(before.designs, _ => false)
+}
+
+pub fn colors_match(before: State, after: State) -> Bool {
+  after.panels.all_changes(before.panels, (_, _, now) => {
+    panel = now else return false
+    panel.glazes.all(
+      (color, name) => after.glazes.get(name) is some(glaze) and color == glaze.color
+    )
+  })
+}
+
+pub fn set_panels_stay(before: State, after: State) -> Bool {
+  after.panels.all_old_rows(before.panels, panel => panel.stage is not :set(_))
+}
+
+// Whether, in each lot, the leftovers and the panels have gained just what the checkers accepted.
+// A panel's pieces count under its glaze batch for their color, so this also refuses a piece that
+// was taken from another glaze batch.
+pub fn pieces_add_up(before: State, after: State) -> Bool {
+  var unexplained = Map<Lot, Int>()
+  _ = after.leftovers.all_changes(before.leftovers, (lot, was, now) => {
+    unexplained.get_or_insert(lot, 0) += (now else 0) - (was else 0)
+    true
+  })
+
+  _ = after.panels.all_changes(before.panels, (_, was, now) => {
+    if was is some(panel) { add_reserved(edit unexplained, panel, -1) }
+    if now is some(panel) { add_reserved(edit unexplained, panel, 1) }
+    true
+  })
+
+  _ = after.batches.all_changes(before.batches, (_, was, now) => {
+    if was is some(batch) { unexplained.get_or_insert(batch.lot, 0) += batch.accepted() }
+    if now is some(batch) { unexplained.get_or_insert(batch.lot, 0) -= batch.accepted() }
+    true
+  })
+
+  unexplained.all((_, pieces) => pieces == 0)
+}
+
+fn add_reserved(edit totals: Map<Lot, Int>, panel: Panel, sign: Int) {
+  for kind, line in panel.lines {
+    if line.reserved == 0 { continue }
+    lot = panel.lot_for(kind) else panic("a reserved piece has a glaze batch")
+    totals.get_or_insert(lot, 0) += sign * line.reserved
+  }
+}
+
+pub inline fn claims_are_skilled(before: State, after: State, user_id: Str) -> Bool {
+  after.batches.all_changes(before.batches, (_, was, now) => match (was, now) {
+    (none, some(batch)) => batch.cutter == user_id
+      and after.workers.get(batch.cutter) is some(cutter)
+      and cutter.trades.skills.any(skill => skill == batch.lot.shape)
+    else => true
+  })
+}
+
+pub inline fn counted_by_another(before: State, after: State, user_id: Str) -> Bool {
+  after.batches.all_changes(before.batches, (_, was, now) => {
+    batch = now else return true
+    batch.count == was?.count or (batch.count?.checker == user_id and batch.cutter != user_id)
+  })
+}
+
+pub inline fn terms_stay(before: State, after: State) -> Bool {
+  after.batches.all_changes(before.batches, (_, was, now) => {
+    claimed = was else return true
+    now is some(batch) and batch == Batch { ..claimed, count: batch.count }
+  })
+}
+
+pub inline fn pieces_are_credited(before: State, after: State) -> Bool {
+  after.batches.totals_match(
+    before.batches,
+    key: batch => batch.cutter,
+    amount: batch => batch.count?.good else 0,
+    totals: after.ledgers,
+    totals_before: before.ledgers,
+    total: ledger => ledger.pieces,
+  )
+}
+
+pub inline fn earnings_add_up(before: State, after: State) -> Bool {
+  after.batches.totals_match(
+    before.batches,
+    key: batch => batch.cutter,
+    amount: batch => (batch.count?.good else 0) * batch.rate,
+    totals: after.ledgers,
+    totals_before: before.ledgers,
+    total: ledger => ledger.earned,
+  )
+}
+
+pub inline fn payouts_add_up(before: State, after: State) -> Bool {
+  after.payouts.all_old_rows(before.payouts, _ => false)
+    and after.payouts.totals_match(
+      before.payouts,
+      key: payout => payout.cutter,
+      amount: payout => payout.amount,
+      totals: after.ledgers,
+      totals_before: before.ledgers,
+      total: ledger => ledger.paid,
+    )
+}
+
+// A corrected count may lower what was earned after it's been paid, so only a payout is limited.
+pub inline fn payouts_were_owed(before: State, after: State) -> Bool {
+  after.ledgers.all_changes(before.ledgers, (_, was, now) => {
+    now is some(ledger) and (ledger.paid == (was?.paid else 0) or ledger.paid <= ledger.earned)
+  })
+}

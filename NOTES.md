@@ -9,6 +9,8 @@ SPEC.md is a short brief. These are the guesses that the owner is likeliest to w
   There are no due dates.
 - **What if a glaze batch runs out halfway through a panel?** Here the panel waits and the master
   decides, since moving to another glaze batch means paying to cut that whole color again.
+- **What about pieces that break after they're accepted?** There's no write-off. A setter's breakage
+  can be made good by entering a small panel and giving it the same glaze batch.
 
 ## What must always hold
 
@@ -20,3 +22,42 @@ SPEC.md is a short brief. These are the guesses that the owner is likeliest to w
    and isn't paid twice for them.
 5. A panel's kit has exactly the pieces that its motifs add up to.
 6. A cutter only gets shapes they're skilled in, and never counts their own work.
+
+## Other rules
+
+Designs
+- Shapes, colors, motifs and glaze batches have names of up to 40 lower-case letters, digits and
+  hyphens.
+- A motif can't be changed, and can only use motifs that were entered before it.
+- A design has up to 200 kinds of piece, and up to a million of each.
+- A new panel is refused while 500 lack pieces, and a new glaze batch once there are 10,000.
+
+Glaze batches and leftovers
+- A panel's color gets a glaze batch only when one can cover all of it, from leftovers and from tiles
+  that aren't promised to other panels. Until then it isn't cut, and is listed under `to_fire`.
+- Of those that can, the one that needs the least cutting wins, and then the one with the most spare
+  tiles.
+- The master may choose any glaze batch of the color instead. The panel's pieces of that color then
+  become leftovers, as all of a canceled panel's do. Neither is allowed while a setter has it.
+- Spare pieces go first to panels that they complete, and then in the queue's order. A panel keeps
+  what it has reserved, even if a smaller one comes along.
+
+The queue
+- A tie between panels goes to the older. A panel that has a color with no glaze batch, or whose
+  glaze batch has run out, comes after all the others.
+- A cutter gets the widest gap that they can fill in the first panel that has one. Pieces that are
+  expected from uncounted batches aren't handed out again.
+- A batch is whole tiles. It's capped by the tiles on the shelf and by the cutter's
+  `max_batch_pieces`, but has at least one tile.
+- A cutter can have three uncounted batches. To give one up, even after a dismissal, a checker counts
+  it with its tiles unused.
+- A cutter's breakage on a shape comes from their last ten counted batches of it, with their starting
+  figure weighing as much as 100 pieces. It's rounded up, and is at most 90%. Tile needs use the
+  whole workshop's last ten, starting from 10%.
+
+Counts and pay
+- A count can't be more than the used tiles could give. Whatever isn't good counts as broken.
+- If the master lowers a count, the pieces come out of the leftovers, then the back of the queue, and
+  then panels on offer. It's refused if they'd have to come from a setter.
+- A count that's lowered after payday can leave a negative amount owed, which later work makes up.
+- A dismissed worker can't sign in again, but can still be paid.

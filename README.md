@@ -1,3 +1,87 @@
 # Pieces for the Mosaic
 
-An HTTP service that runs the piecework queue of one zellige workshop.
+An HTTP service that runs the piecework queue of one zellige workshop. The master enters panels as
+nested motifs. Cutters claim the batches that will finish a panel soonest, sized for their own
+breakage, and a checker counts the good pieces. Those are reserved for panels, and the rest are kept
+as leftovers for later ones. Setters are offered a panel once its whole kit exists.
+
+## Running it
+
+    stet build
+    MASTER_NAME=master MASTER_PASSWORD='a long password' tmp/main
+
+It listens on 127.0.0.1:8080 (`HOST`, `PORT`) and keeps its data in data/ (`DATA`). The master's
+account is made at the first start. This takes a panel from its design to payday:
+
+```sh
+call() { curl -s -X "$2" "127.0.0.1:8080$3" -H "Authorization: Bearer $1" ${4:+--json "$4"}; echo; }
+field() { python3 -c "import json, sys; print(json.load(sys.stdin)['$1'])"; }
+login() { curl -s 127.0.0.1:8080/login --json '{"name":"'$1'","password":"a long password"}' | field token; }
+
+master=$(login master)
+call $master PUT /shapes/star '{"pieces_per_tile":4,"rate_centimes":50}'
+call $master POST /glazes '{"name":"green-1","color":"green","tiles":40}'
+call $master POST /motifs '{"name":"ring","design":{"pieces":[{"shape":"star","color":"green","count":8}]}}'
+panel=$(call $master POST /panels '{"title":"Fountain","design":{"motifs":[{"motif":"ring","count":3}]}}' | field id)
+call $master GET /tile-needs                                 # 24 stars will take 7 tiles
+
+id=$(call $master POST /workers '{"name":"amina","password":"a long password","trades":{"skills":["star"],"is_setter":true}}' | field id)
+amina=$(login amina)
+batch=$(call $amina POST /batches | field id)                # 28 stars to cut
+call $master POST /batches/$batch/count '{"good":26}'        # 24 are reserved, and 2 left over
+call $amina GET '/panels?status=offered'
+call $amina POST /panels/$panel/take
+call $master GET /pay                                        # 26 pieces, 1300 centimes
+call $master POST /workers/$id/payouts '{"amount_centimes":1300}'
+```
+
+## Routes
+
+| Who | Route | Body or purpose |
+|-|-|-|
+| Anyone | `POST /login`, `GET /healthz` | `name`, `password` |
+| Signed in | `POST /logout`, `POST /password` | `old_password`, `new_password` |
+| | `GET /shapes`, `/glazes`, `/leftovers`, `/motifs`, `/motifs/:name` | |
+| | `GET /panels`, `/panels/:id`, `/panels/:id/design` | `?status=` is `cutting`, `offered`, `setting`, `set` or `canceled` |
+| Worker | `GET /me` | Their id and trades |
+| | `GET /workers/:id/batches`, `/workers/:id/pay`, `/workers/:id/payouts` | Their own. The master sees everyone's |
+| Cutter | `POST /batches`, `GET /batches/:id` | Claims the next batch, or gets 409 `no_work` |
+| Checker or master | `GET /batches/uncounted`, `/batches/:id` | |
+| | `POST /batches/:id/count` | `good`, and any `unused_tiles` that came back whole |
+| Setter | `POST /panels/:id/take`, `/panels/:id/give-back`, `/panels/:id/finish` | The master can do the last two for them |
+| Master | `PUT /shapes/:name` | `pieces_per_tile`, `rate_centimes` |
+| | `POST /glazes`, `PUT /glazes/:name/tiles` | `name`, `color`, `tiles`, or just `tiles` for a stocktake |
+| | `POST /motifs`, `POST /panels` | `name` or `title`, and a `design` of `pieces` and `motifs` |
+| | `PUT /panels/:id/glaze`, `POST /panels/:id/cancel` | `glaze`, which the panel then uses for that color |
+| | `PUT /batches/:id/count` | Corrects a count |
+| | `GET /tile-needs`, `GET /pay` | |
+| | `POST /workers/:id/payouts` | `amount_centimes` |
+| | `GET /workers`, `POST /workers` | `name`, `password`, `trades` |
+| | `PUT /workers/:id/trades`, `/workers/:id/password`, `POST /workers/:id/dismiss` | |
+
+`trades` has `skills` (a list of shapes), `starting_breakage_percent` (10), `max_batch_pieces` (200),
+`is_checker` and `is_setter`, and one that's left out gets its default. A list has `items` and
+`next`, and takes `?limit=` and `?cursor=`. An error has a code in `error`, and a `message`. A write
+that's sent again with the same `Idempotency-Key` header is done only once.
+
+## How sure it is
+
+**Proved**
+- A panel's status is `offered` exactly when every piece is reserved for it and it's neither taken
+  nor canceled. A setter only ever has a whole kit. Listing panels by status is only tested.
+- Reserving moves pieces one for one out of the leftovers of the panel's glaze batch for that color,
+  and that glaze batch can't change while the panel holds any of them.
+- On every route, a cutter's earnings follow the pieces accepted exactly, at the rate that the batch
+  was claimed at, and no payout is more than what's owed. The pay reports are only tested.
+- On every route, a cutter claims only shapes they're skilled in, and nobody counts their own batch.
+- When a design is expanded, its counts are exactly the sum of its parts. Looking the parts up is
+  only tested.
+- For a given breakage, the tiles worked out are the fewest that should give enough good pieces.
+  Estimating the breakage, and capping the batch, are only tested.
+
+**Checked at every change,** which is refused if it fails: each accepted piece is in just one panel
+or among the leftovers, under its own glaze batch, and that batch has the right color.
+
+**Only tested:** the queue's order, the choice of glaze batch, tile needs, who may use each route,
+races, crashes and retries. Random days of work are compared with independent books, and
+test/full_workshop.stet runs the built server at its limits.

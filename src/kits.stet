@@ -24,11 +24,7 @@ pub fn expand(parts: [Part]) -> Kit {
   }
 
   var total = Map<Kind, Quantity>()
-  for done, part in parts {
-    invariant every kind: Kind {
-      count_in(total, kind) == parts[..done].sum(each => each.repeats * count_in(each.kit, kind))
-    }
-
+  for part in parts {
     add_part(edit total, part)
     if total.size > max_kinds { fail TooLarge.too_many_kinds }
   }

@@ -1,28 +1,10 @@
 // Runs random days in the workshop, and compares what the server shows with books that are kept
 // here from SPEC.md's words. Nothing here calls the server's own code.
 import json { Json }
-import server/scenarios { TestClient, kill, start }
-import ./scenes {
-  add_glaze, add_panel, claim_batch, count, hire, hire_cutter, id_of, log_in, put_shape,
-  with_server,
-}
-
-type Few = Int where 1 <= it <= 12
-type Pick = Int where 0 <= it <= 3
-type Color = green | blue
-
-type Step =
-  | enter(stars: Few, kites: Few, kite_color: Color)
-  | fire(Color, tiles: Few)
-  | claim_work(cutter: Pick)
-  | check_work(batch: Pick, broken: Pick)
-  | recount(batch: Pick, broken: Few)
-  | cancel(panel: Pick)
-  | reglaze(panel: Pick, glaze: Pick)
-  | take_panel(panel: Pick)
-  | crash
-
-type Steps = List<Step> where it.size <= 20
+import sim
+import server/scenarios { Reply, TestClient, kill, start }
+import ./days { Color, Losses, Shape, Sketch, Step }
+import ./scenes { add_glaze, claim_batch, hire, id_of, log_in, put_shape, with_server }
 
 data Items<T> { items: List<T> }
 Items<T: Json> is Json
@@ -32,80 +14,217 @@ data SeenPanel is Json { id: Text, status: Text, kit: List<SeenLine> }
 data SeenLeftover is Json { glaze: Text, shape: Text, pieces: Int }
 data SeenGlaze is Json { name: Text, tiles: Int }
 data SeenBatch is Json { id: Text, cutter: Text, glaze: Text, shape: Text, tiles: Int, pieces: Int }
-data SeenPay is Json { cutter: Text, earned_centimes: Int }
+
+data SeenPay is Json {
+  cutter: Text,
+  pieces_accepted: Int,
+  earned_centimes: Int,
+  owed_centimes: Int,
+}
+
+data Pieces { shape: Text, color: Text, count: Int }
+data Repeat { motif: Text, count: Int }
+data Design is Json { pieces: List<Pieces> = [], motifs: List<Repeat> = [] }
+data Count is Json { good: Int, unused_tiles: Int }
+data Work { batch: SeenBatch, rate: Int, count: Count? = none }
+
+type Cutter { client: TestClient, id: Text, skills: List<Text>, paid: Int = 0 }
+
+fn Cutter.new(master: TestClient, name: Str, skills: [Shape], breakage: Int, limit: Int) -> Cutter {
+  names: List<Text> = skills.map(shape => Text(shape.name))
+  trades = json.object()
+    .put("skills", names)
+    .put("starting_breakage_percent", breakage)
+    .put("max_batch_pieces", limit)
+  client = hire(master, name, trades.finish())
+  Cutter { id: id_of(client), client, skills: names }
+}
 
 type Books {
   master: TestClient,
-  cutters: List<TestClient>,
+  cutters: List<Cutter> = [],
   setter: TestClient,
-  panels: List<Text> = [],
-  fired: List<(Text, Int)> = [],
-  uncounted: List<SeenBatch> = [],
-  counted: List<(SeenBatch, Int)> = [],  // with the pieces accepted
+  rates: Map<Text, Int> = Map(),    // by shape
+  shelves: Map<Text, Int> = Map(),  // the tiles that each glaze batch should have
+  motifs: Map<Text, Design> = Map(),
+  panels: Map<Text, Design> = Map(),
+  work: List<Work> = [],
+  taken: Map<Text, SeenPanel> = Map(),  // panels as their setter should still have them
 }
 
+// Starts with some work in the queue, so that every step has something to act on.
 fn Books.new() -> Books {
   master = log_in("master")
-  _ = put_shape(master, "star", 4, 50)
-  _ = put_shape(master, "kite", 6, 20)
-  Books {
-    master,
-    cutters: [hire_cutter(master, "amina", 0), hire_cutter(master, "badr", 40)],
-    setter: hire(master, "omar", `{"is_setter":true}`),
-  }
+  var books = Books { setter: hire(master, "omar", `{"is_setter":true}`), master }
+  books.set_terms(:star, per_tile: 4, rate: 50)
+  books.set_terms(:kite, per_tile: 6, rate: 20)
+  books.set_terms(:square, per_tile: 1, rate: 0)
+  books.cutters = [
+    Cutter(master, "amina", Shape.all, breakage: 0, limit: 200),
+    Cutter(master, "badr", [:star, :kite], breakage: 40, limit: 200),
+    Cutter(master, "driss", [:kite, :square], breakage: 10, limit: 5),
+  ]
+
+  books.fire(:green, 12)
+  books.fire(:blue, 4)
+  books.add_motif(Sketch { first: :pieces(:star, :green, 3) })
+  books.enter(Sketch { first: :motif(0, 1), second: :pieces(:kite, :green, 2) })
+  books.enter(Sketch { first: :pieces(:star, :green, 9), second: :pieces(:kite, :blue, 7) })
+  books
 }
 
 fn Books.list<T: Json + Owned>(self, path: Str) -> List<T> {
-  take json.decode<Items<T>>(@master.get("{path}?limit=200").body).items
+  separator = if path.contains("?") { "&" } else { "?" }
+  take json.decode<Items<T>>(@master.get("{path}{separator}limit=200").body).items
 }
 
-fn Books.panel_path(self, pick: Int) -> Text { "/panels/{@panels[pick % @panels.size]}" }
+fn nth<T: Copy>(rows: [T], pick: Int) -> T { rows[pick % rows.size] }
 
-fn Books.fire(edit self, color: Color, tiles: Int) -> Text {
-  name = "{color.name}-{@fired.size}"
+// Usually picks a panel with this status, so that the step isn't just refused.
+fn Books.panel_id(self, pick: Int, status: Str) -> Text {
+  suitable = @list<SeenPanel>("/panels?status={status}")
+  if suitable.is_empty() or pick >= 6 { nth(@panels.keys(), pick) } else { nth(suitable, pick).id }
+}
+
+fn Books.set_terms(edit self, shape: Shape, per_tile: Int, rate: Int) {
+  expect put_shape(@master, shape.name, per_tile, rate).status() == 200
+  @rates[shape.name] = rate
+}
+
+fn Books.fire(edit self, color: Color, tiles: Int) {
+  name = "{color.name}-{@shelves.size}"
   expect add_glaze(@master, name, color.name, tiles).status() == 201
-  @fired.push((name, tiles))
-  name
+  @shelves[name] = tiles
+}
+
+fn Books.stocktake(edit self, glaze: Str, tiles: Int) {
+  form = json.object().put("tiles", tiles).finish()
+  expect @master.put("/glazes/{glaze}/tiles", form).status() == 200
+  @shelves[glaze] = tiles
+}
+
+fn Books.design(self, sketch: Sketch) -> Design {
+  var design = Design {}
+  for part in sketch.parts() {
+    match part {
+      :pieces(shape, color, count) =>
+        design.pieces.push(Pieces { shape: shape.name, color: color.name, count })
+      :motif(pick, count) => design.motifs.push(Repeat { motif: nth(@motifs.keys(), pick), count })
+    }
+  }
+
+  design
+}
+
+// Counts one kind of piece by going down through the motifs every time.
+fn Books.pieces_in(self, design: Design, shape: Str, color: Str) -> Int {
+  design.pieces.filter(part => part.shape == shape and part.color == color).sum(part => part.count)
+    + design.motifs.sum(part => part.count * @pieces_in(@motifs[part.motif], shape, color))
+}
+
+fn Books.add_motif(edit self, sketch: Sketch) {
+  (name, design) = ("motif-{@motifs.size}", @design(sketch))
+  form = json.object().put("name", name).put("design", design).finish()
+  expect @master.post("/motifs", form).status() == 201
+  @motifs[name] = design
+}
+
+fn Books.enter(edit self, sketch: Sketch) {
+  design = @design(sketch)
+  form = json.object().put("title", "Panel").put("design", design).finish()
+  @panels[@master.post("/panels", form).text_at("id")] = design
 }
 
 fn Books.claim_work(edit self, cutter: Int) -> Bool {
-  reply = claim_batch(@cutters[cutter])
+  reply = claim_batch(@cutters[cutter].client)
   if reply.status() == 409 { return false }
-  @uncounted.push(json.decode<SeenBatch>(reply.body))
+  batch = json.decode<SeenBatch>(reply.body)
+  expect batch.tiles >= 1 and @cutters[cutter].skills.has(batch.shape)
+  @shelves[batch.glaze] -= batch.tiles
+  @work.push(Work { batch, rate: @rates[batch.shape] })
   true
 }
 
-fn Books.check_work(edit self, at: Int, broken: Int) {
-  batch = @uncounted.remove(at)
-  expect count(@master, batch.id, batch.pieces - broken).status() == 200
-  @counted.push((batch, batch.pieces - broken))
+// Returns the positions in `work` of the batches that have been counted, or of those that haven't.
+fn Books.batches(self, are_counted: Bool) -> List<Int> {
+  List.filled_by(@work.size, at => at).filter(at => (@work[at].count is not none) == are_counted)
+}
+
+// Counts a batch, or corrects its count if it has one.
+fn Books.count(edit self, at: Int, losses: Losses) {
+  Work { batch, count: earlier, .. } = @work[at]
+  unused_tiles = min(losses.unused_tiles, batch.tiles)
+  cut = batch.pieces / batch.tiles * (batch.tiles - unused_tiles)
+  count = Count { good: max(cut - losses.broken, 0), unused_tiles }
+
+  method = if earlier is none { "POST" } else { "PUT" }
+  reply = @master.call(method, "/batches/{batch.id}/count", json.encode(count))
+  if reply.status() != 200 {
+    expect earlier is not none and reply.text_at("error") is "pieces_in_use" | "tiles_in_use"
+    return
+  }
+
+  @shelves[batch.glaze] += unused_tiles - (earlier?.unused_tiles else 0)
+  @work[at].count = count
+}
+
+fn Books.earned(self, cutter: Cutter) -> Int {
+  @work.filter(work => work.batch.cutter == cutter.id).sum(work => work.accepted() * work.rate)
+}
+
+fn Work.accepted(self) -> Int { @count?.good else 0 }
+
+fn Books.pay_out(edit self, at: Int, quarters: Int) {
+  owed = @earned(@cutters[at]) - @cutters[at].paid
+  amount = max(owed * quarters / 4, 1)
+  form = json.object().put("amount_centimes", amount).finish()
+  reply = @master.post("/workers/{@cutters[at].id}/payouts", form)
+  expect reply.status() == if amount <= owed { 201 } else { 409 }
+  if amount <= owed { @cutters[at].paid += amount }
+}
+
+fn Books.take_panel(edit self, id: Str) {
+  reply = @setter.post("/panels/{id}/take", "")
+  expect reply.status() is 200 | 409
+  if reply.status() == 200 { @taken[id] = json.decode<SeenPanel>(reply.body) }
+}
+
+// Has the setter give a panel back or finish it, which they can do only while they're setting it.
+fn Books.put_down(edit self, id: Str, is_finished: Bool) {
+  reply = @setter.post("/panels/{id}/{if is_finished { "finish" } else { "give-back" }}", "")
+  expect reply.status() == match @taken.get(id) {
+    none => 403
+    some(panel) => if panel.status == "setting" { 200 } else { 409 }
+  }
+
+  if reply.status() != 200 { return }
+  if is_finished { @taken[id].status = "set" } else { _ = @taken.swap_remove(id) }
 }
 
 fn Books.run(edit self, step: Step) {
   match step {
-    :enter(stars, kites, color) =>
-      @panels.push(add_panel(@master, [("star", "green", stars), ("kite", color.name, kites)]))
-    :fire(color, tiles) => _ = @fire(color, tiles)
-    :claim_work(cutter) => _ = @claim_work(cutter % 2)
-    :check_work(pick, broken) => if not @uncounted.is_empty() or @claim_work(0) {
-      @check_work(pick % @uncounted.size, broken)
+    :set_terms(shape, per_tile, rate) => @set_terms(shape, per_tile, rate)
+    :fire(color, tiles) => @fire(color, tiles)
+    :stocktake(glaze, tiles) => @stocktake(nth(@shelves.keys(), glaze), tiles)
+    :add_motif(sketch) => @add_motif(sketch)
+    :enter(sketch) => @enter(sketch)
+    :claim_work(cutter) => _ = @claim_work(cutter % @cutters.size)
+    :check_work(batch, losses) => if not @batches(are_counted: false).is_empty() or @claim_work(0) {
+      @count(nth(@batches(are_counted: false), batch), losses)
     }
-    :recount(pick, broken) => if not @counted.is_empty() {
-      edit entry = @counted[pick % @counted.size]
-      good = max(entry.0.pieces - broken, 0)
-      reply = @master.put("/batches/{entry.0.id}/count", json.object().put("good", good).finish())
-      if reply.status() == 200 {
-        entry.1 = good
-      } else {
-        expect reply.text_at("error") == "pieces_in_use"
-      }
+    :recount(batch, losses) => if not @batches(are_counted: true).is_empty() {
+      @count(nth(@batches(are_counted: true), batch), losses)
     }
-    :cancel(pick) => expect @master.post("{@panel_path(pick)}/cancel", "").status() < 500
-    :reglaze(pick, glaze) => {
-      form = json.object().put("glaze", @fired[glaze % @fired.size].0).finish()
-      expect @master.put("{@panel_path(pick)}/glaze", form).status() < 500
+    :pay_out(cutter, quarters) => @pay_out(cutter % @cutters.size, quarters)
+    :cancel(panel) =>
+      expect @master.post("/panels/{nth(@panels.keys(), panel)}/cancel", "").status() < 500
+    :reglaze(panel, glaze) => {
+      form = json.object().put("glaze", nth(@shelves.keys(), glaze)).finish()
+      expect @master.put("/panels/{nth(@panels.keys(), panel)}/glaze", form).status() < 500
     }
-    :take_panel(pick) => expect @setter.post("{@panel_path(pick)}/take", "").status() < 500
+    :take_panel(panel) => @take_panel(@panel_id(panel, "offered"))
+    :give_back(panel) => @put_down(@panel_id(panel, "setting"), is_finished: false)
+    :finish(panel) => @put_down(@panel_id(panel, "setting"), is_finished: true)
     :crash => {
       kill()
       start([])
@@ -114,77 +233,101 @@ fn Books.run(edit self, step: Step) {
 }
 
 fn Books.audit(self) {
-  var unplaced = Map<(Text, Text), Int>()  // by glaze batch and shape
-  for (batch, good) in @counted {
-    unplaced.get_or_insert((batch.glaze, batch.shape), 0) += good
+  (panels, leftovers) = (@list<SeenPanel>("/panels"), @list<SeenLeftover>("/leftovers"))
+  expect panels.map(panel => panel.id) == @panels.keys()
+  for panel in panels { @audit_panel(panel, leftovers) }
+  @audit_pieces(panels, leftovers)
+  @audit_pay()
+  expect Map.of(@list<SeenGlaze>("/glazes"), glaze => (glaze.name, glaze.tiles)) == @shelves
+}
+
+fn Books.audit_panel(self, panel: SeenPanel, leftovers: [SeenLeftover]) {
+  for shape in Shape.all {
+    for color in Color.all {
+      lines = panel.kit.filter(line => line.shape == shape.name and line.color == color.name)
+      expect lines.sum(line => line.needed) == @pieces_in(@panels[panel.id], shape.name, color.name)
+    }
   }
 
-  leftovers = @list<SeenLeftover>("/leftovers")
+  is_whole = panel.kit.all(line => line.reserved == line.needed)
+  expect is_whole == (panel.status is "offered" | "setting" | "set")
+  expect @taken.get(panel.id) == if panel.status is "setting" | "set" { some(panel) } else { none }
+
+  for line in panel.kit {
+    expect panel.kit.all(other => other.color != line.color or other.glaze == line.glaze)
+    if line.glaze is none or panel.status == "canceled" { expect line.reserved == 0 }
+    glaze = line.glaze else continue
+    expect glaze.starts_with(line.color)
+
+    // No panel waits for a piece that's lying spare.
+    if panel.status == "cutting" and line.reserved < line.needed {
+      expect not leftovers.any(left => left.glaze == glaze and left.shape == line.shape)
+    }
+  }
+}
+
+fn Books.audit_pieces(self, panels: [SeenPanel], leftovers: [SeenLeftover]) {
+  var unplaced = Map<(Text, Text), Int>()  // by glaze batch and shape
+  for work in @work {
+    unplaced.get_or_insert((work.batch.glaze, work.batch.shape), 0) += work.accepted()
+  }
+
   for left in leftovers {
     unplaced.get_or_insert((left.glaze, left.shape), 0) -= left.pieces
   }
 
-  for panel in @list<SeenPanel>("/panels") {
-    is_whole = panel.kit.all(line => line.reserved == line.needed)
-    expect is_whole == (panel.status is "offered" | "setting")
-    for line in panel.kit {
-      expect panel.kit.all(other => other.color != line.color or other.glaze == line.glaze)
-      if line.glaze is none or panel.status == "canceled" { expect line.reserved == 0 }
-      glaze = line.glaze else continue
-      expect glaze.starts_with(line.color)
-      unplaced.get_or_insert((glaze, line.shape), 0) -= line.reserved
-
-      // No panel waits for a piece that's lying spare.
-      if panel.status == "cutting" and line.reserved < line.needed {
-        expect not leftovers.any(left => left.glaze == glaze and left.shape == line.shape)
-      }
-    }
+  for line in panels.flat_map(panel => panel.kit) {
+    unplaced.get_or_insert((line.glaze else continue, line.shape), 0) -= line.reserved
   }
 
   expect unplaced.all((_, pieces) => pieces == 0)
+}
 
+fn Books.audit_pay(self) {
   pay = @list<SeenPay>("/pay")
-  for id in @cutters.map(id_of) {
-    earned = @counted
-      .filter(entry => entry.0.cutter == id)
-      .sum(((batch, good)) => good * if batch.shape == "star" { 50 } else { 20 })
-    expect pay.filter(row => row.cutter == id).sum(row => row.earned_centimes) == earned
-  }
-
-  batches = @uncounted + @counted.map(entry => entry.0)
-  for glaze in @list<SeenGlaze>("/glazes") {
-    handed_out = batches.filter(batch => batch.glaze == glaze.name).sum(batch => batch.tiles)
-    expect @fired.has((glaze.name, glaze.tiles + handed_out))
+  for cutter in @cutters {
+    rows = pay.filter(row => row.cutter == cutter.id)
+    expect rows.sum(row => row.pieces_accepted)
+      == @work.filter(work => work.batch.cutter == cutter.id).sum(work => work.accepted())
+    expect rows.sum(row => row.earned_centimes) == @earned(cutter)
+    expect rows.sum(row => row.owed_centimes) == @earned(cutter) - cutter.paid
   }
 }
 
 // With tiles to spare and steady hands, the queue has to finish every panel.
 fn Books.work_until_done(edit self) {
-  for color in Color.all { _ = @fire(color, 1_000) }
-  for (name, _) in @fired { _ = @master.put("/glazes/{name}/tiles", `{"tiles":1000}`) }
-  while not @uncounted.is_empty() or @claim_work(0) { @check_work(0, 0) }
+  for shape in Shape.all { @set_terms(shape, per_tile: 12, rate: 1) }
+  for color in Color.all { @fire(color, 1_000_000) }
+  for glaze in @shelves.keys() { @stocktake(glaze, 1_000_000) }
+  while not @batches(are_counted: false).is_empty() or @claim_work(0) {
+    @count(@batches(are_counted: false)[0], Losses { broken: 0, unused_tiles: 0 })
+  }
+
   expect @list<SeenPanel>("/panels").all(panel => panel.status != "cutting")
 }
 
-test "the books balance after every step, and every panel can be finished" (steps: Steps)
-    with scenarios {
-  set_time_limit(5m)
+fn run_day(steps: [Step]) {
   with_server(() => {
     var books = Books()
-    for step in [
-      Step.fire(:green, 12),
-      :fire(:blue, 4),
-      :enter(3, 2, :green),
-      :enter(9, 7, :blue),
-    ] {
-      books.run(step)
-    }
-
     for step in steps {
       books.run(step)
       books.audit()
     }
 
     books.work_until_done()
+    books.audit()
   })
+}
+
+type Steps = List<Step> where it.size <= 20
+
+test "the books balance after every step, and every panel can be finished" (steps: Steps)
+    with scenarios {
+  set_time_limit(5m)
+  run_day(steps)
+}
+
+test "the books balance all through a long day" (seed: sim.Seed) with scenarios {
+  set_time_limit(5m)
+  run_day(days.long_day(seed, 80))
 }

@@ -1,0 +1,88 @@
+// The things that can happen in a day at the workshop, for tests that draw them at random. The
+// numbers are small, so that panels compete for tiles and pieces.
+import random { Rng }
+
+pub type Few = Int where 1 <= it <= 12
+pub type Pick = Int where 0 <= it <= 7  // which of the rows so far, counting round and round
+pub type Color = green | blue
+pub type Shape = star | kite | square
+
+pub type Part = pieces(Shape, Color, count: Few) | motif(Pick, repeats: Repeats)
+pub type Repeats = Int where 1 <= it <= 3
+pub data Sketch { first: Part, second: Part? = none, third: Part? = none }
+
+pub fn Sketch.parts(self) -> List<Part> { [some(@first), @second, @third].filter_map(part => part) }
+
+// What a checker finds wrong with a batch.
+pub data Losses { broken: Pick, unused_tiles: Pick }
+
+pub type Step =
+  | set_terms(Shape, per_tile: Few, rate: Few)
+  | fire(Color, tiles: Few)
+  | stocktake(glaze: Pick, tiles: Pick)
+  | add_motif(Sketch)
+  | enter(Sketch)
+  | claim_work(cutter: Pick)
+  | check_work(batch: Pick, Losses)
+  | recount(batch: Pick, Losses)
+  | pay_out(cutter: Pick, quarters_of_owed: Pick)
+  | cancel(panel: Pick)
+  | reglaze(panel: Pick, glaze: Pick)
+  | take_panel(panel: Pick)
+  | give_back(panel: Pick)
+  | finish(panel: Pick)
+  | crash
+
+// A generated list seldom gets as far as a finished panel, so these are mostly cutting and
+// counting.
+pub fn long_day(seed: Int, size: Size) -> List<Step> {
+  var rng = random.new(u64(seed))
+  List.filled_by(size, _ => any_step(edit rng))
+}
+
+fn any_step(edit rng: Rng) -> Step {
+  match rng.below(100) {
+    0..=3 => :set_terms(any_shape(edit rng), few(edit rng), few(edit rng))
+    4..=11 => :fire(any_color(edit rng), few(edit rng))
+    12..=16 => :stocktake(pick(edit rng), seldom(edit rng))
+    17..=20 => :add_motif(any_sketch(edit rng))
+    21..=33 => :enter(any_sketch(edit rng))
+    34..=51 => :claim_work(pick(edit rng))
+    52..=69 => :check_work(pick(edit rng), any_losses(edit rng))
+    70..=76 => :recount(pick(edit rng), any_losses(edit rng))
+    77..=79 => :pay_out(pick(edit rng), pick(edit rng))
+    80..=82 => :cancel(pick(edit rng))
+    83..=86 => :reglaze(pick(edit rng), pick(edit rng))
+    87..=93 => :take_panel(pick(edit rng))
+    94..=95 => :give_back(pick(edit rng))
+    96..=98 => :finish(pick(edit rng))
+    else => :crash
+  }
+}
+
+fn few(edit rng: Rng) -> Few { rng.between(1, 12) }
+fn pick(edit rng: Rng) -> Pick { rng.below(8) }
+
+fn seldom(edit rng: Rng) -> Pick {
+  if rng.chance(0.6) { 0 } else { pick(edit rng) }
+}
+
+fn any_color(edit rng: Rng) -> Color { Color.all[rng.below(Color.all.size)] }
+fn any_shape(edit rng: Rng) -> Shape { Shape.all[rng.below(Shape.all.size)] }
+
+fn any_losses(edit rng: Rng) -> Losses {
+  Losses { broken: seldom(edit rng), unused_tiles: seldom(edit rng) / 3 }
+}
+
+fn any_part(edit rng: Rng) -> Part {
+  if rng.chance(0.25) { return :motif(pick(edit rng), rng.between(1, 3)) }
+  :pieces(any_shape(edit rng), any_color(edit rng), few(edit rng))
+}
+
+fn any_sketch(edit rng: Rng) -> Sketch {
+  Sketch {
+    first: any_part(edit rng),
+    second: if rng.chance(0.7) { any_part(edit rng) } else { none },
+    third: if rng.chance(0.3) { any_part(edit rng) } else { none },
+  }
+}

@@ -1,34 +1,23 @@
 // Runs random days in the workshop, and compares what the server shows with books that are kept
-// here from SPEC.md's words. Nothing here calls the server's own code.
+// here from SPEC.md's words. The books say what must never happen, and the model says exactly what
+// should. Neither calls the server's own code.
 import json { Json }
 import sim
-import server/scenarios { Reply, TestClient, kill, start }
+import server/scenarios { TestClient, kill, start }
 import ./days { Color, Losses, Shape, Sketch, Step }
+import ./model { Hands, Model }
+import ./seen { SeenBatch, SeenCount, SeenGlaze, SeenLeftover, SeenNeeds, SeenPanel, SeenPay }
 import ./scenes { add_glaze, claim_batch, hire, id_of, log_in, put_shape, with_server }
 
 data Items<T> { items: List<T> }
 Items<T: Json> is Json
 
-data SeenLine { shape: Text, color: Text, glaze: Text?, needed: Int, reserved: Int }
-data SeenPanel is Json { id: Text, status: Text, kit: List<SeenLine> }
-data SeenLeftover is Json { glaze: Text, shape: Text, pieces: Int }
-data SeenGlaze is Json { name: Text, tiles: Int }
-data SeenBatch is Json { id: Text, cutter: Text, glaze: Text, shape: Text, tiles: Int, pieces: Int }
-
-data SeenPay is Json {
-  cutter: Text,
-  pieces_accepted: Int,
-  earned_centimes: Int,
-  owed_centimes: Int,
-}
-
 data Pieces { shape: Text, color: Text, count: Int }
 data Repeat { motif: Text, count: Int }
 data Design is Json { pieces: List<Pieces> = [], motifs: List<Repeat> = [] }
-data Count is Json { good: Int, unused_tiles: Int }
-data Work { batch: SeenBatch, rate: Int, count: Count? = none }
+data Work { batch: SeenBatch, rate: Int, count: SeenCount? = none }
 
-type Cutter { client: TestClient, id: Text, skills: List<Text>, paid: Int = 0 }
+type Cutter { client: TestClient, hands: Hands, paid: Int = 0 }
 
 fn Cutter.new(master: TestClient, name: Str, skills: [Shape], breakage: Int, limit: Int) -> Cutter {
   names: List<Text> = skills.map(shape => Text(shape.name))
@@ -37,7 +26,10 @@ fn Cutter.new(master: TestClient, name: Str, skills: [Shape], breakage: Int, lim
     .put("starting_breakage_percent", breakage)
     .put("max_batch_pieces", limit)
   client = hire(master, name, trades.finish())
-  Cutter { id: id_of(client), client, skills: names }
+  Cutter {
+    hands: Hands { id: id_of(client), skills: names, starting_breakage: breakage, limit },
+    client,
+  }
 }
 
 type Books {
@@ -50,6 +42,7 @@ type Books {
   panels: Map<Text, Design> = Map(),
   work: List<Work> = [],
   taken: Map<Text, SeenPanel> = Map(),  // panels as their setter should still have them
+  model: Model = Model(),
 }
 
 // Starts with some work in the queue, so that every step has something to act on.
@@ -89,18 +82,21 @@ fn Books.panel_id(self, pick: Int, status: Str) -> Text {
 fn Books.set_terms(edit self, shape: Shape, per_tile: Int, rate: Int) {
   expect put_shape(@master, shape.name, per_tile, rate).status() == 200
   @rates[shape.name] = rate
+  @model.set_yield(shape.name, per_tile)
 }
 
 fn Books.fire(edit self, color: Color, tiles: Int) {
   name = "{color.name}-{@shelves.size}"
   expect add_glaze(@master, name, color.name, tiles).status() == 201
   @shelves[name] = tiles
+  @model.set_tiles(name, color.name, tiles)
 }
 
 fn Books.stocktake(edit self, glaze: Str, tiles: Int) {
   form = json.object().put("tiles", tiles).finish()
   expect @master.put("/glazes/{glaze}/tiles", form).status() == 200
   @shelves[glaze] = tiles
+  @model.set_tiles(glaze, glaze.cut('-').0, tiles)
 }
 
 fn Books.design(self, sketch: Sketch) -> Design {
@@ -132,14 +128,20 @@ fn Books.add_motif(edit self, sketch: Sketch) {
 fn Books.enter(edit self, sketch: Sketch) {
   design = @design(sketch)
   form = json.object().put("title", "Panel").put("design", design).finish()
-  @panels[@master.post("/panels", form).text_at("id")] = design
+  panel = json.decode<SeenPanel>(@master.post("/panels", form).body)
+  @panels[panel.id] = design
+  @model.enter(panel)
 }
 
 fn Books.claim_work(edit self, cutter: Int) -> Bool {
   reply = claim_batch(@cutters[cutter].client)
-  if reply.status() == 409 { return false }
+  expected = @model.claim_work(@cutters[cutter].hands)
+  expect reply.status() == if expected is none { 409 } else { 201 }
+  if expected is none { return false }
+
   batch = json.decode<SeenBatch>(reply.body)
-  expect batch.tiles >= 1 and @cutters[cutter].skills.has(batch.shape)
+  expect SeenBatch { ..batch, id: "" } == expected
+  expect batch.tiles >= 1 and @cutters[cutter].hands.skills.has(batch.shape)
   @shelves[batch.glaze] -= batch.tiles
   @work.push(Work { batch, rate: @rates[batch.shape] })
   true
@@ -155,21 +157,24 @@ fn Books.count(edit self, at: Int, losses: Losses) {
   Work { batch, count: earlier, .. } = @work[at]
   unused_tiles = min(losses.unused_tiles, batch.tiles)
   cut = batch.pieces / batch.tiles * (batch.tiles - unused_tiles)
-  count = Count { good: max(cut - losses.broken, 0), unused_tiles }
+  count = SeenCount { good: max(cut - losses.broken, 0), unused_tiles }
 
   method = if earlier is none { "POST" } else { "PUT" }
   reply = @master.call(method, "/batches/{batch.id}/count", json.encode(count))
-  if reply.status() != 200 {
-    expect earlier is not none and reply.text_at("error") is "pieces_in_use" | "tiles_in_use"
+  if @model.count(at, count) is some(code) {
+    expect earlier is not none and reply.text_at("error") == code
     return
   }
 
+  expect reply.status() == 200
   @shelves[batch.glaze] += unused_tiles - (earlier?.unused_tiles else 0)
   @work[at].count = count
 }
 
 fn Books.earned(self, cutter: Cutter) -> Int {
-  @work.filter(work => work.batch.cutter == cutter.id).sum(work => work.accepted() * work.rate)
+  @work
+    .filter(work => work.batch.cutter == cutter.hands.id)
+    .sum(work => work.accepted() * work.rate)
 }
 
 fn Work.accepted(self) -> Int { @count?.good else 0 }
@@ -178,14 +183,23 @@ fn Books.pay_out(edit self, at: Int, quarters: Int) {
   owed = @earned(@cutters[at]) - @cutters[at].paid
   amount = max(owed * quarters / 4, 1)
   form = json.object().put("amount_centimes", amount).finish()
-  reply = @master.post("/workers/{@cutters[at].id}/payouts", form)
+  reply = @master.post("/workers/{@cutters[at].hands.id}/payouts", form)
   expect reply.status() == if amount <= owed { 201 } else { 409 }
   if amount <= owed { @cutters[at].paid += amount }
 }
 
+fn Books.cancel(edit self, id: Str) {
+  expect @master.post("/panels/{id}/cancel", "").status() == @model.cancel(id)
+}
+
+fn Books.reglaze(edit self, id: Str, glaze: Str) {
+  form = json.object().put("glaze", glaze).finish()
+  expect @master.put("/panels/{id}/glaze", form).status() == @model.reglaze(id, glaze)
+}
+
 fn Books.take_panel(edit self, id: Str) {
   reply = @setter.post("/panels/{id}/take", "")
-  expect reply.status() is 200 | 409
+  expect reply.status() == @model.move_panel(id, from: "offered", to: "setting")
   if reply.status() == 200 { @taken[id] = json.decode<SeenPanel>(reply.body) }
 }
 
@@ -198,6 +212,7 @@ fn Books.put_down(edit self, id: Str, is_finished: Bool) {
   }
 
   if reply.status() != 200 { return }
+  _ = @model.move_panel(id, from: "setting", to: if is_finished { "set" } else { "offered" })
   if is_finished { @taken[id].status = "set" } else { _ = @taken.swap_remove(id) }
 }
 
@@ -216,12 +231,8 @@ fn Books.run(edit self, step: Step) {
       @count(nth(@batches(are_counted: true), batch), losses)
     }
     :pay_out(cutter, quarters) => @pay_out(cutter % @cutters.size, quarters)
-    :cancel(panel) =>
-      expect @master.post("/panels/{nth(@panels.keys(), panel)}/cancel", "").status() < 500
-    :reglaze(panel, glaze) => {
-      form = json.object().put("glaze", nth(@shelves.keys(), glaze)).finish()
-      expect @master.put("/panels/{nth(@panels.keys(), panel)}/glaze", form).status() < 500
-    }
+    :cancel(panel) => @cancel(nth(@panels.keys(), panel))
+    :reglaze(panel, glaze) => @reglaze(nth(@panels.keys(), panel), nth(@shelves.keys(), glaze))
     :take_panel(panel) => @take_panel(@panel_id(panel, "offered"))
     :give_back(panel) => @put_down(@panel_id(panel, "setting"), is_finished: false)
     :finish(panel) => @put_down(@panel_id(panel, "setting"), is_finished: true)
@@ -239,6 +250,19 @@ fn Books.audit(self) {
   @audit_pieces(panels, leftovers)
   @audit_pay()
   expect Map.of(@list<SeenGlaze>("/glazes"), glaze => (glaze.name, glaze.tiles)) == @shelves
+}
+
+fn Books.compare_with_model(self) {
+  expect @list<SeenPanel>("/panels") == @model.panels
+  for status in ["cutting", "offered", "setting", "set", "canceled"] {
+    expect @list<SeenPanel>("/panels?status={status}")
+      == @model.panels.filter(panel => panel.status == status)
+  }
+
+  var needs = json.decode<SeenNeeds>(@master.get("/tile-needs").body)
+  needs.glazes.sort_by(need => need.glaze[..])
+  needs.to_fire.sort_by(firing => firing.color[..])
+  expect needs == @model.tile_needs(Color.all.map(color => Text(color.name)))
 }
 
 fn Books.audit_panel(self, panel: SeenPanel, leftovers: [SeenLeftover]) {
@@ -286,9 +310,9 @@ fn Books.audit_pieces(self, panels: [SeenPanel], leftovers: [SeenLeftover]) {
 fn Books.audit_pay(self) {
   pay = @list<SeenPay>("/pay")
   for cutter in @cutters {
-    rows = pay.filter(row => row.cutter == cutter.id)
+    rows = pay.filter(row => row.cutter == cutter.hands.id)
     expect rows.sum(row => row.pieces_accepted)
-      == @work.filter(work => work.batch.cutter == cutter.id).sum(work => work.accepted())
+      == @work.filter(work => work.batch.cutter == cutter.hands.id).sum(work => work.accepted())
     expect rows.sum(row => row.earned_centimes) == @earned(cutter)
     expect rows.sum(row => row.owed_centimes) == @earned(cutter) - cutter.paid
   }
@@ -312,6 +336,7 @@ fn run_day(steps: [Step]) {
     for step in steps {
       books.run(step)
       books.audit()
+      books.compare_with_model()
     }
 
     books.work_until_done()
@@ -321,13 +346,13 @@ fn run_day(steps: [Step]) {
 
 type Steps = List<Step> where it.size <= 20
 
-test "the books balance after every step, and every panel can be finished" (steps: Steps)
+test "the books and the model agree at every step, and every panel can be finished" (steps: Steps)
     with scenarios {
   set_time_limit(5m)
   run_day(steps)
 }
 
-test "the books balance all through a long day" (seed: sim.Seed) with scenarios {
+test "the books and the model agree all through a long day" (seed: sim.Seed) with scenarios {
   set_time_limit(5m)
   run_day(days.long_day(seed, 80))
 }

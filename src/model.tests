@@ -1,0 +1,285 @@
+// A slow, plain workshop, written from NOTES.md. It works out each figure afresh, and says exactly
+// what the server should do. It mustn't call the server's code, or one slip would change both.
+import ./seen {
+  SeenBatch, SeenCount, SeenFiring, SeenGlaze, SeenLine, SeenNeed, SeenNeeds, SeenPanel,
+}
+
+pub data Hands { id: Text, skills: List<Text>, starting_breakage: Int, limit: Int }
+
+data Job { batch: SeenBatch, count: SeenCount? = none }
+
+pub type Model {
+  per_tile: Map<Text, Int> = Map(),  // by shape
+  glazes: Map<Text, SeenGlaze> = Map(),
+  pub readonly panels: List<SeenPanel> = [],  // from the oldest
+  jobs: List<Job> = [],
+}
+
+pub fn Model.new() -> Model { Model {} }
+
+fn lacks(line: SeenLine) -> Int { line.needed - line.reserved }
+
+fn Model.lines_of(self, positions: [Int]) -> List<SeenLine> {
+  positions.flat_map(at => @panels[at].kit)
+}
+
+fn Model.with_status(self, status: Str) -> List<Int> {
+  List.filled_by(@panels.size, at => at).filter(at => @panels[at].status == status)
+}
+
+fn Model.jobs_in(self, glaze: Text?, shape: Str) -> List<Job> {
+  @jobs.filter(job => job.batch.glaze == glaze and job.batch.shape == shape)
+}
+
+fn in_lot(lines: [SeenLine], glaze: Text?, shape: Str) -> List<SeenLine> {
+  lines.filter(line => line.glaze == glaze and line.shape == shape)
+}
+
+fn Model.left_over(self, glaze: Text?, shape: Str) -> Int {
+  @jobs_in(glaze, shape).sum(job => job.count?.good else 0)
+    - in_lot(@panels.flat_map(panel => panel.kit), glaze, shape).sum(line => line.reserved)
+}
+
+fn Model.coming(self, glaze: Text?, shape: Str) -> Int {
+  @jobs_in(glaze, shape)
+    .filter(job => job.count is none)
+    .sum(job => job.batch.pieces * (100 - job.batch.expected_breakage_percent) / 100)
+}
+
+fn Model.tiles_on(self, glaze: Text?) -> Int { @glazes[glaze else return 0].tiles }
+
+// Returns the positions of the panels that lack pieces, in the order that they're served.
+fn Model.queue(self) -> List<Int> {
+  @with_status("cutting").sorted_by(at => {
+    kit = @panels[at].kit
+    is_stuck =
+      kit.any(line => @tiles_on(line.glaze) == 0 and lacks(line) > @coming(line.glaze, line.shape))
+    (is_stuck, kit.sum(lacks), at)
+  })
+}
+
+// With no cutter, this is the whole workshop's figure.
+fn Model.breakage(self, shape: Str, cutter: Hands?) -> Int {
+  var cut = List<(Int, Int)>()  // pieces tried, and good ones
+  for Job { batch, count } in @jobs {
+    if batch.shape != shape or (cutter is some(hands) and batch.cutter != hands.id) { continue }
+    found = count else continue
+    tried = batch.pieces - batch.pieces / batch.tiles * found.unused_tiles
+    if tried > 0 { cut.push((tried, found.good)) }
+  }
+
+  tried = 100 + cut.last_items(10).sum(pair => pair.0)
+  broken = (cutter?.starting_breakage else 10) + cut.last_items(10).sum(pair => pair.0 - pair.1)
+  var percent = 0
+  while percent < 90 and percent * tried < 100 * broken { percent += 1 }
+  percent
+}
+
+fn Model.tiles_to_get(self, pieces: Int, shape: Str, cutter: Hands? = none) -> Int {
+  good_percent = 100 - @breakage(shape, cutter)
+  var tiles = 0
+  while tiles * @per_tile[shape] * good_percent < pieces * 100 { tiles += 1 }
+  tiles
+}
+
+// The pieces of one shape that the queue still has to have cut from a glaze batch.
+fn Model.to_cut(self, glaze: Text, shape: Str) -> Int {
+  lacking = in_lot(@lines_of(@with_status("cutting")), glaze, shape).sum(lacks)
+  max(lacking - @coming(glaze, shape) - @left_over(glaze, shape), 0)
+}
+
+fn Model.tiles_needed(self, glaze: Text) -> Int {
+  @per_tile.keys().sum(shape => @tiles_to_get(@to_cut(glaze, shape), shape))
+}
+
+fn Model.give_glaze(edit self, at: Int, glaze: Text) {
+  color = @glazes[glaze].color
+  for edit line in @panels[at].kit {
+    if line.color == color { line = SeenLine { ..line, glaze, reserved: 0 } }
+  }
+}
+
+// Tries the panel with each glaze batch of the color.
+fn Model.best_glaze(self, at: Int, color: Str) -> Text? {
+  var offers = List<(Int, Int, Text)>()
+  for name, glaze in @glazes {
+    if glaze.color != color { continue }
+    var trial = copy self
+    trial.give_glaze(at, name)
+    cutting = @per_tile.keys().sum(shape => trial.to_cut(name, shape) - @to_cut(name, shape))
+    if cutting == 0 or trial.tiles_needed(name) <= glaze.tiles {
+      offers.push((cutting, @tiles_needed(name) - glaze.tiles, name))
+    }
+  }
+
+  offers.sorted().first()?.2
+}
+
+fn Model.fill(edit self, at: Int) {
+  for i, line in copy @panels[at].kit {
+    @panels[at].kit[i].reserved += min(lacks(line), @left_over(line.glaze, line.shape))
+  }
+
+  if @panels[at].kit.sum(lacks) == 0 { @panels[at].status = "offered" }
+}
+
+fn Model.settle(edit self) {
+  for at in @queue() {
+    for i in 0..@panels[at].kit.size {
+      line = @panels[at].kit[i]
+      if line.glaze is none { @give_glaze(at, @best_glaze(at, line.color) else continue) }
+    }
+  }
+
+  for at in @queue() {
+    if @panels[at].kit.all(line => lacks(line) <= @left_over(line.glaze, line.shape)) { @fill(at) }
+  }
+
+  for at in @queue() { @fill(at) }
+}
+
+pub fn Model.set_yield(edit self, shape: Str, per_tile: Int) {
+  @per_tile[shape] = per_tile
+  @settle()
+}
+
+// This is for a new glaze batch or a stocktake.
+pub fn Model.set_tiles(edit self, glaze: Str, color: Str, tiles: Int) {
+  @glazes[glaze] = SeenGlaze { name: glaze, color, tiles }
+  @settle()
+}
+
+// Takes just the id and the needs from the server's panel. The books check those.
+pub fn Model.enter(edit self, panel: SeenPanel) {
+  kit = panel.kit.map(line => SeenLine { ..line, glaze: none, reserved: 0 })
+  @panels.push(SeenPanel { id: panel.id, status: "cutting", kit })
+  @settle()
+}
+
+// Returns the batch that the cutter gets, with the id "", or none if they get no work.
+pub fn Model.claim_work(edit self, cutter: Hands) -> SeenBatch? {
+  if @jobs.count(job => job.batch.cutter == cutter.id and job.count is none) == 3 { return none }
+  queue = @queue()
+  for place, at in queue {
+    var gaps = List<(Int, SeenLine)>()
+    for line in @panels[at].kit {
+      ahead = in_lot(@lines_of(queue[..place]), line.glaze, line.shape).sum(lacks)
+      gap = lacks(line) - max(@coming(line.glaze, line.shape) - ahead, 0)
+      if gap > 0 and cutter.skills.has(line.shape) and @tiles_on(line.glaze) > 0 {
+        gaps.push((gap, line))
+      }
+    }
+
+    (gap, line) = gaps.sorted_by(entry => -entry.0).first() else continue
+    return @hand_out(cutter, line.glaze else panic("it has tiles"), line.shape, gap)
+  }
+
+  none
+}
+
+fn Model.hand_out(edit self, cutter: Hands, glaze: Text, shape: Text, wanted: Int) -> SeenBatch {
+  var tiles = @tiles_to_get(wanted, shape, cutter)
+  while tiles > 1 and (tiles > @tiles_on(glaze) or tiles * @per_tile[shape] > cutter.limit) {
+    tiles -= 1
+  }
+
+  batch = SeenBatch {
+    id: "",
+    cutter: cutter.id,
+    glaze,
+    shape,
+    tiles,
+    pieces: tiles * @per_tile[shape],
+    expected_breakage_percent: @breakage(shape, cutter),
+  }
+
+  @glazes[glaze].tiles -= tiles
+  @jobs.push(Job { batch })
+  batch
+}
+
+// Counts the batch that was claimed in this position, or corrects its count. Returns the error's
+// code if that's refused.
+pub fn Model.count(edit self, position: Int, count: SeenCount) -> Text? {
+  var next = copy self
+  SeenBatch { glaze, shape, .. } = @jobs[position].batch
+  next.jobs[position].count = count
+  next.glazes[glaze].tiles += count.unused_tiles - (@jobs[position].count?.unused_tiles else 0)
+  if next.tiles_on(glaze) < 0 { return "tiles_in_use" }
+
+  for at in next.queue().reversed() + next.with_status("offered").reversed() {
+    i = next.panels[at].kit.find_where(line => line.glaze == glaze and line.shape == shape)
+      else continue
+    while next.left_over(glaze, shape) < 0 and next.panels[at].kit[i].reserved > 0 {
+      next.panels[at].kit[i].reserved -= 1
+      next.panels[at].status = "cutting"
+    }
+  }
+
+  if next.left_over(glaze, shape) < 0 { return "pieces_in_use" }
+  next.settle()
+  self = next
+  none
+}
+
+fn Model.position(self, id: Str) -> Int {
+  @panels.find_where(panel => panel.id == id) else panic("it was entered")
+}
+
+// This and the next two return the reply's status.
+pub fn Model.cancel(edit self, id: Str) -> Int {
+  edit panel = @panels[@position(id)]
+  if panel.status is not "cutting" | "offered" { return 409 }
+  panel.status = "canceled"
+  for edit line in panel.kit { line.reserved = 0 }
+  @settle()
+  200
+}
+
+pub fn Model.reglaze(edit self, id: Str, glaze: Text) -> Int {
+  at = @position(id)
+  line = @panels[at].kit.first_where(line => line.color == @glazes[glaze].color) else return 400
+  if line.glaze == glaze { return 200 }
+  if @panels[at].status is not "cutting" | "offered" { return 409 }
+  @give_glaze(at, glaze)
+  @panels[at].status = "cutting"
+  @settle()
+  200
+}
+
+pub fn Model.move_panel(edit self, id: Str, from: Str, to: Str) -> Int {
+  edit panel = @panels[@position(id)]
+  if panel.status != from { return 409 }
+  panel.status = to
+  200
+}
+
+fn Model.queued_with(self, is_wanted: fn(SeenLine) -> Bool) -> List<Text> {
+  @queue().filter(at => @panels[at].kit.any(is_wanted)).map(at => @panels[at].id)
+}
+
+// Both lists are in the order of their names.
+pub fn Model.tile_needs(self, colors: [Text]) -> SeenNeeds {
+  glazes = @glazes.keys().sorted().map(glaze => SeenNeed {
+    glaze,
+    tiles: @tiles_on(glaze),
+    tiles_needed: @tiles_needed(glaze),
+    tiles_short: max(@tiles_needed(glaze) - @tiles_on(glaze), 0),
+    panels: @queued_with(line => line.glaze == glaze),
+  })
+
+  to_fire = colors.sorted().map(color => {
+    lines = @lines_of(@queue()).filter(line => line.color == color)
+    SeenFiring {
+      color,
+      tiles_needed: @per_tile.keys()
+        .sum(shape => @tiles_to_get(in_lot(lines, none, shape).sum(lacks), shape)),
+      panels: @queued_with(line => line.color == color and line.glaze is none),
+    }
+  })
+
+  SeenNeeds {
+    glazes: glazes.filter(need => not need.panels.is_empty()),
+    to_fire: to_fire.filter(firing => not firing.panels.is_empty()),
+  }
+}

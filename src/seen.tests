@@ -1,0 +1,37 @@
+// The server's replies, as the random days read them.
+import json { Json }
+
+pub data SeenLine { shape: Text, color: Text, glaze: Text?, needed: Int, reserved: Int }
+pub data SeenPanel is Json { id: Text, status: Text, kit: List<SeenLine> }
+pub data SeenLeftover is Json { glaze: Text, shape: Text, pieces: Int }
+pub data SeenGlaze is Json { name: Text, color: Text, tiles: Int }
+
+pub data SeenBatch is Json {
+  id: Text,
+  cutter: Text,
+  glaze: Text,
+  shape: Text,
+  tiles: Int,
+  pieces: Int,
+  expected_breakage_percent: Int,
+}
+
+pub data SeenCount is Json { good: Int, unused_tiles: Int }
+
+pub data SeenPay is Json {
+  cutter: Text,
+  pieces_accepted: Int,
+  earned_centimes: Int,
+  owed_centimes: Int,
+}
+
+pub data SeenNeed {
+  glaze: Text,
+  tiles: Int,
+  tiles_needed: Int,
+  tiles_short: Int,
+  panels: List<Text>,
+}
+
+pub data SeenFiring { color: Text, tiles_needed: Int, panels: List<Text> }
+pub data SeenNeeds is Json { glazes: List<SeenNeed>, to_fire: List<SeenFiring> }

@@ -74,7 +74,7 @@ fn free_up(edit state: State, lot: Lot, wanted: Int) {
     lacking = wanted - (state.leftovers.get(lot) else 0)
     if lacking <= 0 { return }
 
-    var panel = state.panels.get(id) else panic("it was just listed")
+    var panel = state.panel(id)
     line = panel.lines.get(kind) else continue
     if panel.lot_for(kind) != lot or line.reserved == 0 { continue }
     panel.release(kind, min(line.reserved, lacking), edit state.leftovers)

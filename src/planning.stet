@@ -66,15 +66,19 @@ pub fn unglazed(panel: Panel) -> Map<Text, Counts> {
 // Call this at the end of any change that adds panels, tiles or pieces, or frees them.
 pub fn settle(edit state: State) {
   var waiting = queue.in_order(state)
-  choose_glazes(edit state, edit waiting)
+
+  // A panel that gets a glaze batch may no longer be held up.
+  if choose_glazes(edit state, waiting) { waiting = queue.in_order(state) }
 
   // Whole panels come first, so pieces that would complete one aren't spread over others.
-  for edit queued in waiting {
-    if on_hand(state, queued.panel) == queued.panel.missing() { fill(edit state, edit queued) }
+  var unfinished = List<Queued>()
+  for queued in take waiting {
+    is_covered = on_hand(state, queued.panel) == queued.panel.missing()
+    if is_covered { fill(edit state, queued.id) } else { unfinished.push(queued) }
   }
 
-  for edit queued in waiting {
-    if on_hand(state, queued.panel) > 0 { fill(edit state, edit queued) }
+  for queued in unfinished {
+    if on_hand(state, queued.panel) > 0 { fill(edit state, queued.id) }
   }
 }
 
@@ -90,23 +94,41 @@ fn on_hand(state: State, panel: Panel) -> Int {
   pieces
 }
 
-fn fill(edit state: State, edit queued: Queued) {
-  for kind in queued.panel.lines.keys() { queued.panel.reserve(kind, edit state.leftovers) }
-  state.panels.put(queued.id, queued.panel)
+fn fill(edit state: State, id: Str) {
+  var panel = state.panel(id)
+  for kind in panel.lines.keys() { panel.reserve(kind, edit state.leftovers) }
+  state.panels.put(id, panel)
 }
 
-fn choose_glazes(edit state: State, edit waiting: List<Queued>) {
-  if waiting.all(queued => unglazed(queued.panel).is_empty()) { return }
-  var ahead = outlook(state, waiting)
-  for edit queued in waiting {
-    glazed_colors = queued.panel.glazes.size
-    for color, wanted in unglazed(queued.panel) {
-      at = shelves.choose(ahead.shelves[color], wanted, ahead.yields) else continue
-      edit shelf = ahead.shelves[color][at]
-      for shape, pieces in wanted { shelf.add_demand(shape, pieces, ahead.yields) }
-      queued.panel.set_glaze(color, shelf.glaze)
-    }
-
-    if queued.panel.glazes.size > glazed_colors { state.panels.put(queued.id, queued.panel) }
+// Returns whether any panel was given a glaze batch.
+fn choose_glazes(edit state: State, waiting: [Queued]) -> Bool {
+  if waiting.all(queued => unglazed(queued.panel).is_empty()) { return false }
+  var ahead = outlook(state, waiting), has_chosen = false
+  for queued in waiting {
+    glazes = ahead.promise(queued.panel)
+    if glazes.is_empty() { continue }
+    give_glazes(edit state, queued.id, glazes)
+    has_chosen = true
   }
+
+  has_chosen
+}
+
+// Returns a glaze batch for each of the panel's colors that lacks one and can be covered.
+fn Outlook.promise(edit self, panel: Panel) -> Map<Text, Text> {
+  var glazes = Map<Text, Text>()
+  for color, wanted in unglazed(panel) {
+    at = shelves.choose(@shelves[color], wanted, @yields) else continue
+    edit shelf = @shelves[color][at]
+    for shape, pieces in wanted { shelf.add_demand(shape, pieces, @yields) }
+    glazes[color] = shelf.glaze
+  }
+
+  glazes
+}
+
+fn give_glazes(edit state: State, id: Str, glazes: Map<Text, Text>) {
+  var panel = state.panel(id)
+  for color, glaze in glazes { panel.set_glaze(color, glaze) }
+  state.panels.put(id, panel)
 }

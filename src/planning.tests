@@ -1,5 +1,7 @@
 import server/scenarios
-import ./scenes { add_glaze, add_panel, glaze_of, log_in, put_shape, with_server }
+import ./scenes {
+  add_glaze, add_panel, cut, glaze_of, hire_cutter, log_in, open_workshop, put_shape, with_server,
+}
 
 with scenarios
 
@@ -29,5 +31,21 @@ test "the same tiles aren't promised to two panels" {
 
     _ = add_glaze(master, "green-2", "green", 10)
     expect glaze_of(master, smaller) == `"green-1"` and glaze_of(master, larger) == `"green-2"`
+  })
+}
+
+test "a panel that has just been given its glaze batch takes its place in the queue for pieces" {
+  with_server(() => {
+    master = open_workshop()
+    canceled = add_panel(master, [("star", "green", 10)])
+    _ = cut(hire_cutter(master, "amina", 0), master, good: 10)
+    _ = master.put("/glazes/green-1/tiles", `{"tiles":7}`)
+    larger = add_panel(master, [("star", "green", 50)])
+    smaller = add_panel(master, [("star", "green", 15)])
+    expect glaze_of(master, smaller) == "null"
+
+    _ = master.post("/panels/{canceled}/cancel", "")
+    expect master.get("/panels/{smaller}").int_at("missing") == 5
+    expect master.get("/panels/{larger}").int_at("missing") == 50
   })
 }

@@ -129,9 +129,10 @@ pub const database = saved_state.Database<State>.new()
 
 pub fn State.ledger(self, cutter: Str) -> Ledger { @ledgers.get(cutter) else Ledger {} }
 
-// These are for a name that came from another row.
+// These are for a name or an id that came from another row.
 pub fn State.shape(self, name: Str) -> Shape { @shapes.get(name) else panic("shapes are kept") }
 pub fn State.glaze(self, name: Str) -> Glaze { @glazes.get(name) else panic("glazes are kept") }
+pub fn State.panel(self, id: Str) -> Panel { @panels.get(id) else panic("panels are kept") }
 
 pub State is saved_state.Stored {
   keeps_members = true

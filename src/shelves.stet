@@ -19,13 +19,18 @@ fn Yield.most_saved(self, shortfall: Int) -> Int {
   if shortfall > 0 { 1 } else { @tiles_for(-shortfall) }
 }
 
+// Shapes are looked up millions of times in a full queue, and a number is quicker than a name.
+fn position_of(shape: Str, yields: Yields) -> Int {
+  yields.position(shape) else panic("each shape that's wanted has a yield")
+}
+
 // One glaze batch, and what's been promised from it.
 pub type Shelf {
   pub readonly glaze: Text,
   pub readonly tiles: Int,
   pub readonly tiles_needed: Int = 0,
-  shortfalls: Counts = Map(),
-  most_saved: Int = 0,  // over all of the shapes
+  shortfalls: Map<Int, Int> = Map(),  // by the shape's position in the Yields
+  most_saved: Int = 0,                // over all of the shapes
 }
 
 pub fn Shelf.new(glaze: Str, tiles: Int) -> Shelf { Shelf { glaze, tiles } }
@@ -34,39 +39,71 @@ pub fn Shelf.spare_tiles(self) -> Int { @tiles - @tiles_needed }
 
 // Records pieces that a panel wants, or with a negative number, pieces that needn't be cut.
 pub fn Shelf.add_demand(edit self, shape: Str, pieces: Int, yields: Yields) {
-  edit shortfall = @shortfalls.get_or_insert(shape, 0)
+  edit shortfall = @shortfalls.get_or_insert(position_of(shape, yields), 0)
   cut = yields[shape]
   @tiles_needed += cut.tiles_for(shortfall + pieces) - cut.tiles_for(shortfall)
   @most_saved += cut.most_saved(shortfall + pieces) - cut.most_saved(shortfall)
   shortfall += pieces
 }
 
-// Returns how many of these pieces would have to be cut, or none if the tiles wouldn't last.
-fn Shelf.pieces_to_cut(self, wanted: Counts, yields: Yields) -> Int? {
-  var pieces = 0, tiles = 0
-  for shape, count in wanted {
-    shortfall = @shortfalls.get(shape) else 0
-    pieces += max(shortfall + count, 0) - max(shortfall, 0)
-    tiles += yields[shape].tiles_for(shortfall + count) - yields[shape].tiles_for(shortfall)
-    if pieces > 0 and tiles > @spare_tiles() { return none }
+// The cutting that a panel adds to a glaze batch's work.
+data Cutting { pieces: Int, tiles: Int }
+
+// A panel's pieces of one shape, and what they take when nothing is spare or shared.
+data Want { cut: Yield, alone: Cutting }
+
+// A panel's pieces of one color. The shapes are keyed as a Shelf's are.
+data Order { wants: Map<Int, Want>, alone: Cutting }
+
+fn Order.new(wanted: Counts, yields: Yields) -> Order {
+  var order = Order { wants: Map(), alone: Cutting { pieces: 0, tiles: 0 } }
+  for shape, pieces in wanted {
+    cut = yields[shape]
+    alone = Cutting { pieces, tiles: cut.tiles_for(pieces) }
+    order.wants[position_of(shape, yields)] = Want { cut, alone }
+    order.alone.pieces += alone.pieces
+    order.alone.tiles += alone.tiles
   }
 
-  pieces
+  order
+}
+
+// Takes off what's saved on one shape, where the glaze batch already has this shortfall.
+fn Cutting.save(edit self, want: Want, shortfall: Int) {
+  in_all = shortfall + want.alone.pieces
+  @pieces -= want.alone.pieces - (max(in_all, 0) - max(shortfall, 0))
+  @tiles -= want.alone.tiles - (want.cut.tiles_for(in_all) - want.cut.tiles_for(shortfall))
+}
+
+// Only the shapes that the two have in common make a difference, so this goes through the fewer.
+// A glaze batch that nothing has been asked of then takes no time, however large the panel is.
+fn Shelf.cutting_for(self, order: Order) -> Cutting {
+  var cutting = order.alone
+  if @shortfalls.size < order.wants.size {
+    for shape, shortfall in @shortfalls {
+      cutting.save(order.wants.get(shape) else continue, shortfall)
+    }
+  } else {
+    for shape, want in order.wants { cutting.save(want, @shortfalls.get(shape) else continue) }
+  }
+
+  cutting
 }
 
 // Returns the position of the glaze batch that can supply all of a panel's color with the least
 // cutting. A tie goes to the one with the most spare tiles, which is least likely to run out.
 pub fn choose(shelves: [Shelf], wanted: Counts, yields: Yields) -> Int? {
-  var offers = List<(Int, Int, Int)>()
-  from_scratch = wanted.map((shape, count) => yields[shape].tiles_for(count)).sum()
+  order = Order(wanted, yields)
+  var best: (Int, Int, Int)? = none
   for at, shelf in shelves {
     // This only saves time. Years of old glaze batches are tried for every panel that's waiting.
-    if from_scratch - shelf.most_saved > max(shelf.spare_tiles(), 0) { continue }
+    if order.alone.tiles - shelf.most_saved > max(shelf.spare_tiles(), 0) { continue }
 
-    pieces = shelf.pieces_to_cut(wanted, yields) else continue
-    offers.push((pieces, -shelf.spare_tiles(), at))
+    cutting = shelf.cutting_for(order)
+    if cutting.pieces > 0 and cutting.tiles > shelf.spare_tiles() { continue }
+    offer = (cutting.pieces, -shelf.spare_tiles(), at)
+    if best is not some(so_far) or offer < so_far { best = offer }
   }
 
-  (_, _, at) = try offers.min()
-  at
+  best?.2
 }

@@ -1,53 +1,13 @@
-// Fills the built server to its limits, takes a batch through it, and kills it. It's run in an
-// empty folder, with the program's path in PROGRAM, a free port in PORT, and its address in URL.
+// Fills the built server to its limits, takes a batch through it, and kills it.
 import exec
 import json { Json }
-import settings
 import web
+import ./workshop {
+  Claimed, Design, glaze_limit, log_in, longest_name, NewGlaze, NewPanel, panel_limit, Pieces, put,
+  Saved, start, TileNeeds,
+}
 
-const glaze_limit = 10_000
-const panel_limit = 500
-const password = "a long password"
-
-data Session is Json { token: Text }
-data Saved is Json { id: Text }
-data Claimed is Json { id: Text, pieces: Int }
 data Pay is Json { owed_centimes: Int }
-data Firing { tiles_needed: Int }
-data TileNeeds is Json { to_fire: List<Firing> }
-
-// Starts the server, and waits until it says that it's ready.
-fn start() -> exec.Child {
-  program = settings.program("PROGRAM") else panic("PROGRAM isn't set")
-  options = exec.Start {
-    output: :pipe,
-    settings: [
-      exec.EnvVar { name: "MASTER_NAME", value: "master" },
-      exec.EnvVar { name: "MASTER_PASSWORD", value: password },
-    ],
-    overrides: exec.any_environment(),
-  }
-
-  :started(server) = exec.start(program, options) else panic("the server didn't start")
-  if Exec.stream(server, :output)?.next() is none { panic("the server didn't start") }
-  server
-}
-
-fn log_in(name: Str) -> web.Client {
-  url = settings.url("URL") else panic("URL isn't set")
-  var client = web.Client { site: web.site(url) }
-  form = json.object().put("name", name).put("password", password).finish()
-  client.auth = web.bearer_from_secret(client.post_json<Session>("/login", form).token, url)
-  client
-}
-
-fn put(client: web.Client, path: Url, form: json.Whole) {
-  _ = client.request(path, web.Request { method: "PUT", body: :json(form) })
-}
-
-fn longest_name(prefix: Str, number: Int) -> Text { "{prefix}-{number}-".pad_end(40, 'x') }
-
-data NewGlaze is Json { name: Text, color: Text, tiles: Int }
 
 // Each is a little too small for a panel's color, so none can be chosen.
 fn glaze(number: Int) -> NewGlaze {
@@ -57,10 +17,6 @@ fn glaze(number: Int) -> NewGlaze {
     tiles: 22_000,
   }
 }
-
-data Pieces { shape: Text, color: Text, count: Int }
-data Design { pieces: List<Pieces> }
-data NewPanel is Json { title: Text, design: Design }
 
 // It has 200 kinds of piece, and a million of each.
 fn largest_panel() -> NewPanel {
@@ -84,17 +40,8 @@ fn main() {
   var server = start()
   master = log_in("master")
   shapes = List.filled_by(20, i => longest_name("shape", i))
-  for shape in shapes {
-    put(
-      master,
-      "/shapes/{shape}",
-      json.object().put("pieces_per_tile", 1_000).put("rate_centimes", 1_000_000).finish(),
-    )
-  }
-
-  trades = json.object().put("skills", shapes).put("max_batch_pieces", 100_000)
-  hiring = json.object().put("name", "amina").put("password", password).object("trades", trades)
-  cutter = master.post_json<Saved>("/workers", hiring.finish()).id
+  for shape in shapes { workshop.put_shape(master, shape, 1_000, rate: 1_000_000) }
+  cutter = workshop.hire_cutter(master, "amina", shapes)
 
   for number in 0..glaze_limit {
     _ = master.post("/glazes", :json(json.encode(glaze(number))))
@@ -119,10 +66,7 @@ fn main() {
   }
 
   batch = log_in("amina").post_json<Claimed>("/batches", json.object().finish())
-  _ = master.post(
-    "/batches/{batch.id}/count",
-    :json(json.object().put("good", batch.pieces).finish()),
-  )
+  workshop.accept(master, batch)
   put(master, "/batches/{batch.id}/count", json.object().put("good", 99_999).finish())
   _ = master.post("/panels/{panels[0]}/cancel", :json(json.object().finish()))
 

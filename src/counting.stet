@@ -68,6 +68,8 @@ fn apply(edit state: State, id: Str, count: Count) {
 // Takes pieces back from panels until there are `wanted` leftovers, or only setters have any. It
 // starts at the back of the queue, and comes to the panels that are on offer last.
 fn free_up(edit state: State, lot: Lot, wanted: Int) {
+  claim state.only_moves_pieces(old state)
+
   kind = Kind { color: state.glaze(lot.glaze).color, shape: lot.shape }
   offered = state.panels.all_with_key(it => it.status, Status.offered.name).keys()
   for id in (offered + queue.in_order(state).map(queued => queued.id)).reversed() {

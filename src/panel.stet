@@ -28,6 +28,11 @@ pub type Panel {
     every _, line in @lines { line.reserved == line.needed }
   }
 
+  // A canceled panel keeps nothing.
+  claim if @stage is :canceled {
+    every _, line in @lines { line.reserved == 0 }
+  }
+
   // Every reserved piece is from the one glaze batch that the panel has for its color,
   claim every kind, line in @lines { line.reserved == 0 or @glazes.has(kind.color) }
 
@@ -109,6 +114,7 @@ pub fn Panel.lot_for(self, kind: Kind) -> Lot? {
 }
 
 pub fn Panel.set_glaze(edit self, color: Str, glaze: Str) {
+  proved require @stage is :open
   require not @glazes.has(color)
     or @lines.all((kind, line) => kind.color != color or line.reserved == 0)
 
@@ -132,6 +138,7 @@ spec fn is_move(kind: Kind, was: Panel, had: Leftovers, now: Panel, has: Leftove
 
 // Reserves as many of the missing pieces of one kind as the leftovers have.
 pub fn Panel.reserve(edit self, kind: Kind, edit leftovers: Leftovers) {
+  proved require @stage is :open
   require @lines.has(kind)
   claim is_move(kind, old self, old leftovers, self, leftovers)
   claim if @lot_for(kind) is some(lot) { @lines[kind].missing() == 0 or left(leftovers, lot) == 0 }
@@ -160,14 +167,38 @@ pub fn Panel.release(edit self, kind: Kind, count: Size, edit leftovers: Leftove
 
 // Turns all of a color's pieces back into leftovers, so that it can have another glaze batch.
 pub fn Panel.release_color(edit self, color: Str, edit leftovers: Leftovers) {
+  claim fails == (old @stage is not :open)
+  claim every kind: Kind {
+    @held(kind) == if succeeds and kind.color == color { 0 } else { (old self).held(kind) }
+  }
+
   if @stage is not :open { fail Refusal.not_open }
-  for kind in @lines.keys() {
+  kinds = @lines.keys()
+  for done, kind in kinds {
+    invariant every other: Kind {
+      @held(other)
+        == if other.color == color and kinds[..done].has(other) {
+          0
+        } else {
+          (old self).held(other)
+        }
+    }
+
     if kind.color == color { @release(kind, @lines[kind].reserved, edit leftovers) }
   }
 }
 
 pub fn Panel.cancel(edit self, edit leftovers: Leftovers) {
+  claim fails == (old @stage is not :open)
+  claim if succeeds { @stage is :canceled }
+
   if @stage is not :open { fail Refusal.not_open }
-  for kind in @lines.keys() { @release(kind, @lines[kind].reserved, edit leftovers) }
+  kinds = @lines.keys()
+  for done, kind in kinds {
+    invariant every i in 0..done { @held(kinds[i]) == 0 }
+
+    @release(kind, @lines[kind].reserved, edit leftovers)
+  }
+
   @stage = :canceled
 }

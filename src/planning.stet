@@ -65,6 +65,8 @@ pub fn unglazed(panel: Panel) -> Map<Text, Counts> {
 
 // Call this at the end of any change that adds panels, tiles or pieces, or frees them.
 pub fn settle(edit state: State) {
+  claim state.only_moves_pieces(old state)
+
   var waiting = queue.in_order(state)
 
   // A panel that gets a glaze batch may no longer be held up.
@@ -95,6 +97,9 @@ fn on_hand(state: State, panel: Panel) -> Int {
 }
 
 fn fill(edit state: State, id: Str) {
+  proved require state.is_open(id)
+  claim state.only_moves_pieces(old state)
+
   var panel = state.panel(id)
   for kind in panel.lines.keys() { panel.reserve(kind, edit state.leftovers) }
   state.panels.put(id, panel)
@@ -102,6 +107,9 @@ fn fill(edit state: State, id: Str) {
 
 // Returns whether any panel was given a glaze batch.
 fn choose_glazes(edit state: State, waiting: [Queued]) -> Bool {
+  proved require every queued in waiting { state.is_open(queued.id) }
+  claim state.only_moves_pieces(old state)
+
   if waiting.all(queued => unglazed(queued.panel).is_empty()) { return false }
   var ahead = outlook(state, waiting), has_chosen = false
   for queued in waiting {
@@ -128,6 +136,9 @@ fn Outlook.promise(edit self, panel: Panel) -> Map<Text, Text> {
 }
 
 fn give_glazes(edit state: State, id: Str, glazes: Map<Text, Text>) {
+  proved require state.is_open(id)
+  claim state.only_moves_pieces(old state)
+
   var panel = state.panel(id)
   for color, glaze in glazes { panel.set_glaze(color, glaze) }
   state.panels.put(id, panel)

@@ -8,11 +8,17 @@ pub data Queued { id: Text, panel: Panel }
 // Returns the panels that lack pieces, with the nearest to completion first. A tie goes to the
 // older one. Those that can't be finished from the tiles at hand come after all that can.
 pub fn in_order(state: State) -> List<Queued> {
+  claim every queued in result { state.is_open(queued.id) }
+
   coming = pieces_coming(state)
-  var ranked = state.panels.all_with_key(it => it.status, Status.cutting.name).map(row => {
-    panel = row.value()
-    ((is_held_up(state, panel, coming), panel.missing()), Queued { id: row.key(), panel })
-  })
+  var ranked = List<((Bool, Int), Queued)>()
+  for (id, panel) in take state.panels
+      .all_with_key(it => it.status, Status.cutting.name)
+      .to_list() {
+    invariant every entry in ranked { state.is_open(entry.1.id) }
+
+    ranked.push(((is_held_up(state, panel, coming), panel.missing()), Queued { id, panel }))
+  }
 
   ranked.sort_by(entry => entry.0)
 

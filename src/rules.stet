@@ -1,4 +1,5 @@
 // What each rule in `State.rules` means. They compare the stored data before and after a change.
+import ./access { master_role }
 import ./panel { Lot, Panel }
 import ./state { Batch, State }
 
@@ -26,8 +27,22 @@ pub fn colors_match(before: State, after: State) -> Bool {
   })
 }
 
-pub fn set_panels_stay(before: State, after: State) -> Bool {
-  after.panels.all_old_rows(before.panels, panel => panel.stage is not :set(_))
+pub inline fn closed_panels_stay(before: State, after: State) -> Bool {
+  after.panels.all_old_rows(before.panels, panel => panel.stage is not :set(_) | :canceled)
+}
+
+// The panel can be given back or finished, by its setter or the master, and that's all.
+pub inline fn setters_keep_panels(before: State, after: State, user_id: Str, role: Int) -> Bool {
+  after.panels.all_changes(before.panels, (_, was, now) => {
+    taken = was else return true
+    :setting(setter) = taken.stage else return true
+    panel = now else return false
+    (user_id == setter or role >= master_role)
+      and (panel.stage is :open or (panel.stage is :set(finisher) and finisher == setter))
+      and panel.title == taken.title
+      and panel.lines == taken.lines
+      and panel.glazes == taken.glazes
+  })
 }
 
 // Whether, in each lot, the leftovers and the panels have gained just what the checkers accepted.

@@ -134,6 +134,15 @@ pub fn State.shape(self, name: Str) -> Shape { @shapes.get(name) else panic("sha
 pub fn State.glaze(self, name: Str) -> Glaze { @glazes.get(name) else panic("glazes are kept") }
 pub fn State.panel(self, id: Str) -> Panel { @panels.get(id) else panic("panels are kept") }
 
+pub spec fn State.is_open(self, id: Text) -> Bool { @panels.row(id)?.stage is some(:open) }
+
+// Whether the only panels that have changed since `was` were open then, and still are.
+pub spec fn State.only_moves_pieces(self, was: State) -> Bool {
+  @panels.has_same_origin(was.panels) and every id: Text {
+    identical(@panels.row(id), was.panels.row(id)) or (was.is_open(id) and @is_open(id))
+  }
+}
+
 pub State is saved_state.Stored {
   keeps_members = true
 
@@ -149,8 +158,19 @@ pub State is saved_state.Stored {
       "a panel stays, with glazes of the right colors",
       rules.colors_match(before, after),
     )
-    tx.guard_rule("a panel that's been set never changes", rules.set_panels_stay(before, after))
     tx.guard_rule("every accepted piece is in one place", rules.pieces_add_up(before, after))
+
+    closed = tx.keeps_rule(
+      "a set or canceled panel never changes",
+      rules.closed_panels_stay(before, after),
+    )
+    proved require closed
+
+    undisturbed = tx.keeps_rule(
+      "a setter's panel keeps its pieces",
+      rules.setters_keep_panels(before, after, tx.user_id, tx.role),
+    )
+    proved require undisturbed
 
     skilled = tx.keeps_rule(
       "a cutter claims only shapes they're skilled in",

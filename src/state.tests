@@ -1,5 +1,6 @@
 // These tests break each rule on purpose. The routes never do, so nothing else would notice if one
 // were weakened.
+import ./access
 import ./kits { Kind }
 
 const star = Kind { color: "green", shape: "star" }
@@ -45,7 +46,8 @@ fn is_allowed(user_id: Str, make_edit: fn(edit State)) -> Bool {
 }
 
 fn is_allowed_from(before: State, user_id: Str, make_edit: fn(edit State)) -> Bool {
-  var after = copy before, tx = saved_state.fake_tx(user_id, Moment.epoch())
+  role = if user_id == "master" { access.master_role } else { 0 }
+  var after = copy before, tx = saved_state.fake_tx(user_id, Moment.epoch(), role)
   make_edit(edit after)
   saved_state.run_rules(before, after, edit tx)
   tx.broken_rule is none
@@ -119,6 +121,58 @@ test "a panel that's been set never changes" {
     "master",
     state => state.panels.put("fountain", filled("green-1")),
   )
+}
+
+test "a canceled panel never changes" {
+  var before = sample()
+  _ = before.panels.update("fountain", panel => panel.cancel(edit before.leftovers))
+  expect not is_allowed_from(
+    before,
+    "master",
+    state => state.panels.put("fountain", ten_stars("green-1")),
+  )
+}
+
+// Omar is setting the fountain, and there are ten stars of green-2 to spare.
+fn sample_being_set() -> State {
+  var state = sample(), fountain = filled("green-1")
+  fountain.start_setting("omar")
+  state.panels.put("fountain", fountain)
+  state.leftovers.put(Lot { ..stars, glaze: "green-2" }, 10)
+  state
+}
+
+test "only its setter or the master gives back a panel or finishes it" {
+  (user_id, is_finished) = (each("omar", "master", "said"), each(true, false))
+  was_allowed = is_allowed_from(sample_being_set(), user_id, state => {
+    _ = state.panels.update("fountain", panel => if is_finished {
+      panel.finish_setting()
+    } else {
+      panel.give_back()
+    })
+  })
+
+  expect was_allowed == (user_id != "said")
+}
+
+test "a setter's panel isn't emptied, swapped or handed to another setter" {
+  expect not is_allowed_from(sample_being_set(), "master", state => {
+    state.panels.put("fountain", ten_stars("green-1"))
+    state.leftovers.put(stars, 20)
+  })
+
+  expect not is_allowed_from(sample_being_set(), "master", state => {
+    state.panels.put("fountain", filled("green-2"))
+    state.leftovers.remove(Lot { ..stars, glaze: "green-2" })
+    state.leftovers.put(stars, 20)
+  })
+
+  expect not is_allowed_from(sample_being_set(), "master", state => {
+    var fountain = filled("green-1")
+    fountain.start_setting("said")
+    if each(true, false) { fountain.finish_setting() }
+    state.panels.put("fountain", fountain)
+  })
 }
 
 test "a cutter earns exactly the pieces accepted, at the batch's rate" {

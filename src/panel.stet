@@ -53,6 +53,7 @@ pub Panel is store.Row
 pub fn Panel.new(title: Str, kit: Kit) -> Panel {
   claim every kind: Kind { result.lines.get(kind)?.needed == kit.get(kind) }
   claim every _, line in result.lines { line.reserved == 0 }
+  claim every lot: Lot { result.held_from(lot) == 0 }
 
   var lines = Map<Kind, Line>()
   for kind, needed in kit { lines[kind] = Line { needed } }
@@ -117,12 +118,28 @@ pub fn Panel.set_glaze(edit self, color: Str, glaze: Str) {
   proved require @stage is :open
   require not @glazes.has(color)
     or @lines.all((kind, line) => kind.color != color or line.reserved == 0)
+  claim every lot: Lot { @held_from(lot) == (old self).held_from(lot) }
 
   @glazes[color] = glaze
 }
 
 spec fn Panel.held(self, kind: Kind) -> Int { @lines.get(kind)?.reserved else 0 }
-spec fn left(leftovers: Leftovers, lot: Lot) -> Int { leftovers.row(lot) else 0 }
+pub spec fn left(leftovers: Leftovers, lot: Lot) -> Int { leftovers.row(lot) else 0 }
+
+// A piece counts under the panel's glaze batch for its color.
+pub spec fn Panel.held_from(self, lot: Lot) -> Int {
+  @lines.entry_list().sum(entry => {
+    is_from_lot = entry.key.shape == lot.shape and @glazes.get(entry.key.color) == lot.glaze
+    if is_from_lot { entry.value.reserved } else { 0 }
+  })
+}
+
+// Whether the panel and the leftovers still have as many pieces of each lot between them.
+pub spec fn keeps_pieces(was: Panel, had: Leftovers, now: Panel, has: Leftovers) -> Bool {
+  every lot: Lot {
+    now.held_from(lot) + left(has, lot) == was.held_from(lot) + left(had, lot)
+  }
+}
 
 // Whether the panel's gain or loss in one kind is just the leftovers' loss or gain in the lot for
 // that kind, and no other pieces have moved.
@@ -141,6 +158,7 @@ pub fn Panel.reserve(edit self, kind: Kind, edit leftovers: Leftovers) {
   proved require @stage is :open
   require @lines.has(kind)
   claim is_move(kind, old self, old leftovers, self, leftovers)
+  claim keeps_pieces(old self, old leftovers, self, leftovers)
   claim if @lot_for(kind) is some(lot) { @lines[kind].missing() == 0 or left(leftovers, lot) == 0 }
 
   lot = @lot_for(kind) else return
@@ -156,6 +174,7 @@ pub fn Panel.release(edit self, kind: Kind, count: Size, edit leftovers: Leftove
   require @stage is :open
   require @lines.get(kind) is some(line) and count <= line.reserved
   claim is_move(kind, old self, old leftovers, self, leftovers)
+  claim keeps_pieces(old self, old leftovers, self, leftovers)
   claim @held(kind) == (old self).held(kind) - count
 
   if count == 0 { return }
@@ -168,6 +187,7 @@ pub fn Panel.release(edit self, kind: Kind, count: Size, edit leftovers: Leftove
 // Turns all of a color's pieces back into leftovers, so that it can have another glaze batch.
 pub fn Panel.release_color(edit self, color: Str, edit leftovers: Leftovers) {
   claim fails == (old @stage is not :open)
+  claim keeps_pieces(old self, old leftovers, self, leftovers)
   claim every kind: Kind {
     @held(kind) == if succeeds and kind.color == color { 0 } else { (old self).held(kind) }
   }
@@ -190,6 +210,7 @@ pub fn Panel.release_color(edit self, color: Str, edit leftovers: Leftovers) {
 
 pub fn Panel.cancel(edit self, edit leftovers: Leftovers) {
   claim fails == (old @stage is not :open)
+  claim keeps_pieces(old self, old leftovers, self, leftovers)
   claim if succeeds { @stage is :canceled }
 
   if @stage is not :open { fail Refusal.not_open }

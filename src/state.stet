@@ -136,11 +136,27 @@ pub fn State.panel(self, id: Str) -> Panel { @panels.get(id) else panic("panels 
 
 pub spec fn State.is_open(self, id: Text) -> Bool { @panels.row(id)?.stage is some(:open) }
 
-// Whether the only panels that have changed since `was` were open then, and still are.
+// The pieces of a lot that are left over, or in a panel at any stage.
+spec fn State.placed(self, lot: Lot) -> Int {
+  panel.left(@leftovers, lot) + @panels.sum(it => it.held_from(lot))
+}
+
+spec fn State.accepted(self, lot: Lot) -> Int {
+  @batches.sum(batch => if batch.lot == lot { batch.count?.good else 0 } else { 0 })
+}
+
+// Whether, since `was`, pieces have only moved among the leftovers and the open panels.
 pub spec fn State.only_moves_pieces(self, was: State) -> Bool {
-  @panels.has_same_origin(was.panels) and every id: Text {
-    identical(@panels.row(id), was.panels.row(id)) or (was.is_open(id) and @is_open(id))
-  }
+  @panels.has_same_origin(was.panels)
+    and (every lot: Lot { @placed(lot) == was.placed(lot) })
+    and every id: Text {
+      identical(@panels.row(id), was.panels.row(id)) or (was.is_open(id) and @is_open(id))
+    }
+}
+
+// `State.rules` proves that every change keeps this true.
+pub proof fn new_workshop_has_no_stray_pieces(lot: Lot) {
+  claim State {}.placed(lot) == State {}.accepted(lot)
 }
 
 pub State is saved_state.Stored {
@@ -159,6 +175,14 @@ pub State is saved_state.Stored {
       rules.colors_match(before, after),
     )
     tx.guard_rule("every accepted piece is in one place", rules.pieces_add_up(before, after))
+
+    // That rule's loops are the quick way to test it, and this is what it means. Only tests skip
+    // it.
+    if not tx.skips_proof {
+      proved require every lot: Lot {
+        after.placed(lot) - before.placed(lot) == after.accepted(lot) - before.accepted(lot)
+      }
+    }
 
     closed = tx.keeps_rule(
       "a set or canceled panel never changes",

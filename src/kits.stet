@@ -14,13 +14,15 @@ pub data Part { kit: Kit, repeats: Quantity }
 
 pub type TooLarge = too_many_pieces | too_many_kinds
 
-spec fn count_in(kit: Kit, kind: Kind) -> Int { kit.get(kind) else 0 }
+pub spec fn count_in(kit: Kit, kind: Kind) -> Int { kit.get(kind) else 0 }
+
+pub spec fn total_in(parts: [Part], kind: Kind) -> Int {
+  parts.sum(part => part.repeats * count_in(part.kit, kind))
+}
 
 pub fn expand(parts: [Part]) -> Kit {
   claim if succeeds {
-    every kind: Kind {
-      count_in(result, kind) == parts.sum(part => part.repeats * count_in(part.kit, kind))
-    }
+    every kind: Kind { count_in(result, kind) == total_in(parts, kind) }
   }
 
   var total = Map<Kind, Quantity>()

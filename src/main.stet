@@ -24,13 +24,14 @@ import ./workers
 fn add_routes(edit router: http.Router<Text>) {
   accounts.add_routes(edit router)
   workers.add_routes(edit router)
-  motifs.add_routes(edit router)
   pay.add_routes(edit router)
   router.health("/healthz", () => true)
 
-  // These plan the whole queue, which can take half a second when it's full.
+  // These plan the whole queue, which can take half a second when it's full, or add up a design
+  // that has thousands of parts.
   router.with(http.Options { cpu: 2s }, group => {
     shapes.add_routes(edit group)
+    motifs.add_routes(edit group)
     glazes.add_routes(edit group)
     panels.add_routes(edit group)
     batches.add_routes(edit group)

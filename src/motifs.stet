@@ -17,15 +17,55 @@ pub fn add_routes(edit router: http.Router<Text>) {
   router.write("POST /motifs", create)
 }
 
+// How many pieces of one kind a design has, in itself and in each repeat of its motifs.
+pub spec fn pieces_in(state: State, design: Design, kind: Kind) -> Int {
+  loose_pieces(design.pieces, kind) + repeated_pieces(state, design.motifs, kind)
+}
+
+spec fn loose_pieces(parts: [Pieces], kind: Kind) -> Int {
+  parts.sum(part => if part.shape == kind.shape and part.color == kind.color {
+    part.count
+  } else {
+    0
+  })
+}
+
+spec fn repeated_pieces(state: State, parts: [Repeat], kind: Kind) -> Int {
+  parts.sum(part => part.count * pieces_in_motif(state, part.motif, kind))
+}
+
+spec fn pieces_in_motif(state: State, name: Text, kind: Kind) -> Int {
+  if state.motifs.row(name) is some(motif) { kits.count_in(motif.kit, kind) } else { 0 }
+}
+
 // Returns the pieces that a motif's or a panel's design adds up to.
 pub fn kit_for(state: State, design: Design) -> Kit {
+  claim if succeeds {
+    every kind: Kind {
+      kits.count_in(result, kind) == pieces_in(state, design, kind)
+    }
+  }
+
+  claim if succeeds {
+    every part in design.motifs { state.motifs.has(part.motif) }
+  }
+
   var parts = List<Part>()
-  for Pieces { shape, color, count } in design.pieces {
+  for done, Pieces { shape, color, count } in design.pieces {
+    invariant every kind: Kind {
+      kits.total_in(parts, kind) == loose_pieces(design.pieces[..done], kind)
+    }
+
     error.check(state.shapes.has(shape), "A piece has an unknown shape.", code: "unknown_shape")
     parts.push(Part { kit: Map.of_pairs([(Kind { color, shape }, 1)]), repeats: count })
   }
 
-  for Repeat { motif, count } in design.motifs {
+  for done, Repeat { motif, count } in design.motifs {
+    invariant every kind: Kind {
+      kits.total_in(parts, kind)
+        == loose_pieces(design.pieces, kind) + repeated_pieces(state, design.motifs[..done], kind)
+    }
+
     inner = state.motifs.get(motif)
       else fail error.bad_request("A motif hasn't been entered.", code: "unknown_motif")
     parts.push(Part { kit: inner.kit, repeats: count })

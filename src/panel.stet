@@ -123,6 +123,7 @@ pub fn Panel.set_glaze(edit self, color: Str, glaze: Str) {
   @glazes[color] = glaze
 }
 
+pub spec fn Panel.needs(self, kind: Kind) -> Int { @lines.get(kind)?.needed else 0 }
 spec fn Panel.held(self, kind: Kind) -> Int { @lines.get(kind)?.reserved else 0 }
 pub spec fn left(leftovers: Leftovers, lot: Lot) -> Int { leftovers.row(lot) else 0 }
 

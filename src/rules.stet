@@ -1,7 +1,9 @@
 // What each rule in `State.rules` means. They compare the stored data before and after a change.
 import ./access { master_role }
+import ./kits { Kind }
+import ./motifs
 import ./panel { Lot, Panel }
-import ./state { Batch, State }
+import ./state { Batch, Design, State }
 
 pub fn catalog_stays(before: State, after: State) -> Bool {
   after.shapes.all_changes(before.shapes, (_, _, shape) => shape is not none)
@@ -13,9 +15,63 @@ pub fn catalog_stays(before: State, after: State) -> Bool {
 }
 
 // Kits are worked out once, so one would go stale if a motif inside it changed.
-pub fn designs_stay(before: State, after: State) -> Bool {
+pub inline fn designs_stay(before: State, after: State) -> Bool {
   after.motifs.all_old_rows(before.motifs, _ => false)
     and after.designs.all_old_rows(before.designs, _ => false)
+}
+
+// A new motif or panel has just the pieces of the design that's stored with it.
+pub spec fn new_kits_follow_designs(before: State, after: State) -> Bool {
+  (every name: Text {
+    if before.motifs.row(name) is none and after.motifs.row(name) is some(motif) {
+      every kind: Kind {
+        kits.count_in(motif.kit, kind) == motifs.pieces_in(before, motif.design, kind)
+      }
+    }
+  })
+    and every id: Text {
+      if before.panels.row(id) is none and after.panels.row(id) is not none {
+        after.designs.row(id) is some(design) and every kind: Kind {
+          after.needs(id, kind) == motifs.pieces_in(before, design, kind)
+        }
+      }
+    }
+}
+
+pub fn kits_add_up(before: State, after: State) -> Bool {
+  after.motifs.all_changes(before.motifs, (_, _, now) => {
+    motif = now else return true
+    totals = totals_of(before, motif.design) else return false
+    totals.size == motif.kit.size and motif.kit.all((kind, count) => totals.get(kind) == count)
+  })
+    and after.panels.all_changes(before.panels, (id, was, now) => {
+      panel = now else return true
+      if was is some(earlier) {
+        return panel.lines.size == earlier.lines.size
+          and panel.lines.all((kind, line) => earlier.lines.get(kind)?.needed == line.needed)
+      }
+
+      totals = totals_of(before, after.designs.get(id) else return false) else return false
+      totals.size == panel.lines.size
+        and panel.lines.all((kind, line) => totals.get(kind) == line.needed)
+    })
+}
+
+// Returns none if the design uses a motif that hasn't been entered. It doesn't call `kit_for`,
+// which is what it checks.
+fn totals_of(state: State, design: Design) -> Map<Kind, Int>? {
+  var totals = Map<Kind, Int>()
+  for part in design.pieces {
+    totals.get_or_insert(Kind { color: part.color, shape: part.shape }, 0) += part.count
+  }
+
+  for part in design.motifs {
+    try state.motifs.read(part.motif, inner => {
+      for kind, count in inner.kit { totals.get_or_insert(kind, 0) += part.count * count }
+    })
+  }
+
+  totals
 }
 
 pub fn colors_match(before: State, after: State) -> Bool {

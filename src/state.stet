@@ -3,7 +3,7 @@ import json { Json }
 import server/saved_state { Tx }
 import server/store
 import ./breakage { Breakage, PiecesPerTile }
-import ./kits { Kit, Quantity }
+import ./kits { Kind, Kit, Quantity }
 import ./names { Name }
 import ./panel { Leftovers, Lot, Panel }
 import ./rules
@@ -136,6 +136,8 @@ pub fn State.panel(self, id: Str) -> Panel { @panels.get(id) else panic("panels 
 
 pub spec fn State.is_open(self, id: Text) -> Bool { @panels.row(id)?.stage is some(:open) }
 
+pub spec fn State.needs(self, id: Text, kind: Kind) -> Int { @panels.row(id)?.needs(kind) else 0 }
+
 // The pieces of a lot that are left over, or in a panel at any stage.
 spec fn State.placed(self, lot: Lot) -> Int {
   panel.left(@leftovers, lot) + @panels.sum(it => it.held_from(lot))
@@ -150,7 +152,10 @@ pub spec fn State.only_moves_pieces(self, was: State) -> Bool {
   @panels.has_same_origin(was.panels)
     and (every lot: Lot { @placed(lot) == was.placed(lot) })
     and every id: Text {
-      identical(@panels.row(id), was.panels.row(id)) or (was.is_open(id) and @is_open(id))
+      identical(@panels.row(id), was.panels.row(id))
+        or (was.is_open(id)
+          and @is_open(id)
+          and every kind: Kind { @needs(id, kind) == was.needs(id, kind) })
     }
 }
 
@@ -169,20 +174,29 @@ pub State is saved_state.Stored {
       "shapes, workers and glaze colors stay on the books",
       rules.catalog_stays(before, after),
     )
-    tx.guard_rule("a motif or a design never changes", rules.designs_stay(before, after))
     tx.guard_rule(
       "a panel stays, with glazes of the right colors",
       rules.colors_match(before, after),
     )
     tx.guard_rule("every accepted piece is in one place", rules.pieces_add_up(before, after))
 
-    // That rule's loops are the quick way to test it, and this is what it means. Only tests skip
-    // it.
+    tx.guard_rule("a kit is what its design adds up to", rules.kits_add_up(before, after))
+
+    // Those last two rules are written to be quick. This is what they mean, and only tests skip it.
     if not tx.skips_proof {
+      proved require rules.new_kits_follow_designs(before, after)
+      proved require every id: Text, kind: Kind {
+        not before.panels.has(id) or after.needs(id, kind) == before.needs(id, kind)
+      }
+
       proved require every lot: Lot {
         after.placed(lot) - before.placed(lot) == after.accepted(lot) - before.accepted(lot)
       }
     }
+
+    same_designs =
+      tx.keeps_rule("a motif or a design never changes", rules.designs_stay(before, after))
+    proved require same_designs
 
     closed = tx.keeps_rule(
       "a set or canceled panel never changes",

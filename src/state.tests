@@ -18,6 +18,10 @@ fn batch_of(cutter: Str, shape: Str = "star") -> Batch {
   }
 }
 
+fn design_of(count: Quantity) -> Design {
+  Design { pieces: [Pieces { shape: "star", color: "green", count }] }
+}
+
 fn ten_stars(glaze: Str) -> Panel {
   var made = Panel("Fountain", Map.of_pairs([(star, 10)]))
   made.set_glaze("green", glaze)
@@ -29,12 +33,12 @@ fn sample() -> State {
   var state = State {}
   state.shapes.insert("star", Shape { pieces_per_tile: 10, rate: 50 })
   state.workers.insert("amina", Worker { name: "amina", trades: Trades { skills: ["star"] } })
-  state.motifs.insert("rosette", Motif { design: Design {}, kit: Map() })
+  state.motifs.insert("rosette", Motif { design: design_of(4), kit: Map.of_pairs([(star, 4)]) })
   state.glazes.insert("green-1", Glaze { color: "green", tiles: 5 })
   state.glazes.insert("green-2", Glaze { color: "green", tiles: 5 })
   state.glazes.insert("white-1", Glaze { color: "white", tiles: 5 })
   state.panels.insert("fountain", ten_stars("green-1"))
-  state.designs.insert("fountain", Design {})
+  state.designs.insert("fountain", design_of(10))
   state.batches.insert("first", batch_of("amina"))
   state.leftovers.insert(stars, 10)
   state
@@ -78,6 +82,50 @@ test "what other rows refer to stays as it is" {
     color: "red",
     tiles: 5,
   }))
+}
+
+const kite = Kind { color: "green", shape: "kite" }
+
+// A star and three rosettes make 13 stars.
+fn wall() -> Design {
+  Design { ..design_of(1), motifs: [Repeat { motif: "rosette", count: 3 }] }
+}
+
+fn add_wall(edit state: State, kit: Kit, is_motif: Bool) {
+  if is_motif {
+    return state.motifs.insert("wall", Motif { design: wall(), kit })
+  }
+
+  state.panels.insert("wall", Panel("Wall", kit))
+  state.designs.insert("wall", wall())
+}
+
+test "a new motif or panel has exactly the pieces of its design" {
+  is_motif = each(true, false)
+  expect is_allowed("master", state => add_wall(edit state, Map.of_pairs([(star, 13)]), is_motif))
+
+  wrong: List<List<(Kind, Quantity)>> = [
+    [],
+    [(star, 12)],
+    [(star, 14)],
+    [(kite, 13)],
+    [(star, 13), (kite, 1)],
+  ]
+  for pairs in wrong {
+    expect not is_allowed("master", state => add_wall(edit state, Map.of_pairs(pairs), is_motif))
+  }
+}
+
+test "a panel has a design, and isn't replaced by one with other needs" {
+  expect not is_allowed("master", state => state.panels.insert("wall", ten_stars("green-1")))
+
+  wrong: List<List<(Kind, Quantity)>> = [[], [(star, 9)], [(kite, 10)], [(star, 10), (kite, 1)]]
+  for pairs in wrong {
+    expect not is_allowed(
+      "master",
+      state => state.panels.put("fountain", Panel("Fountain", Map.of_pairs(pairs))),
+    )
+  }
 }
 
 test "a cutter claims only shapes they're skilled in" {

@@ -31,6 +31,23 @@ fn largest_panel() -> NewPanel {
   NewPanel { title: "t".repeat(400), design: Design { pieces } }
 }
 
+data Repeat is Json { motif: Text, count: Int }
+data Motif is Json { kit: List<Pieces> }
+
+// This is about as many parts as a request's body can hold, and each has 200 kinds of piece.
+fn add_largest_motif(master: web.Client) {
+  pieces = largest_panel().design.pieces.map(part => Pieces { ..part, count: 1 })
+  inner = json.object().put("name", "a").object("design", json.object().put("pieces", pieces))
+  _ = master.post("/motifs", :json(inner.finish()))
+
+  repeats = List.filled(2_700, Repeat { motif: "a", count: 1 })
+  outer = json.object().put("name", "b").object("design", json.object().put("motifs", repeats))
+  kit = master.post_json<Motif>("/motifs", outer.finish()).kit
+  if kit != pieces.map(part => Pieces { ..part, count: 2_700 }) {
+    panic("the motif's kit is wrong")
+  }
+}
+
 fn expect_conflict(client: web.Client, path: Url, form: json.Whole) {
   sent = client.send(path, web.Request { method: "POST", body: :json(form) })
   if sent.status() != 409 { panic("a limit wasn't kept") }
@@ -42,6 +59,7 @@ fn main() {
   shapes = List.filled_by(20, i => longest_name("shape", i))
   for shape in shapes { workshop.put_shape(master, shape, 1_000, rate: 1_000_000) }
   cutter = workshop.hire_cutter(master, "amina", shapes)
+  add_largest_motif(master)
 
   for number in 0..glaze_limit {
     _ = master.post("/glazes", :json(json.encode(glaze(number))))

@@ -15,7 +15,7 @@ pub data Claimed is Json { id: Text, pieces: Int }
 pub data Firing { tiles_needed: Int, panels: List<Text> }
 pub data TileNeeds is Json { to_fire: List<Firing> }
 pub data NewGlaze is Json { name: Text, color: Text, tiles: Int }
-pub data Pieces { shape: Text, color: Text, count: Int }
+pub data Pieces is Json { shape: Text, color: Text, count: Int }
 pub data Design { pieces: List<Pieces> }
 pub data NewPanel is Json { title: Text, design: Design }
 

@@ -11,6 +11,9 @@ data Gap { lot: Lot, pieces: Size }
 // Returns the widest gap that this cutter can fill, in the first panel that has one.
 fn most_needed(state: State, skills: [Text]) -> Gap? {
   claim if result is some(gap) { skills.has(gap.lot.shape) }
+  claim if result is some(gap) {
+    gap.pieces > 0 and (state.glazes.row(gap.lot.glaze)?.tiles else 0) > 0
+  }
 
   var coming = queue.pieces_coming(state)
   for queued in queue.in_order(state) {
@@ -39,6 +42,12 @@ fn most_needed(state: State, skills: [Text]) -> Gap? {
 pub fn next_batch(state: State, cutter: Str, trades: Trades, now: Moment) -> Batch? {
   claim if result is some(batch) {
     batch.cutter == cutter and trades.skills.any(skill => skill == batch.lot.shape)
+  }
+
+  // A batch is never empty, and is over the cutter's limit only if one tile is.
+  claim if result is some(batch) {
+    1 <= batch.tiles <= (state.glazes.row(batch.lot.glaze)?.tiles else 0)
+      and (batch.tiles == 1 or batch.tiles * batch.pieces_per_tile <= trades.max_batch_pieces)
   }
 
   Gap { lot, pieces } = try most_needed(state, trades.skills)

@@ -134,6 +134,40 @@ fn add_reserved(edit totals: Map<Lot, Int>, panel: Panel, sign: Int) {
   }
 }
 
+// Each shelf loses the tiles that are handed out, and gains those that come back unused. Otherwise
+// it changes only by a firing or a stocktake, which is a change of the master's that has no batch.
+pub inline fn tiles_add_up(before: State, after: State, role: Int) -> Bool {
+  is_stocktake =
+    role >= master_role and after.batches.all_changes(before.batches, (_, _, _) => false)
+  is_stocktake
+    or after.batches.totals_match(
+      before.batches,
+      key: batch => batch.lot.glaze,
+      amount: batch => (batch.count?.unused_tiles else 0) - batch.tiles,
+      totals: after.glazes,
+      totals_before: before.glazes,
+      total: glaze => glaze.tiles,
+    )
+}
+
+pub inline fn counts_fit_tiles(before: State, after: State) -> Bool {
+  after.batches.all_changes(before.batches, (_, _, now) => {
+    batch = now else return true
+    count = batch.count else return true
+    count.good <= (i128(batch.tiles) - count.unused_tiles) * batch.pieces_per_tile
+  })
+}
+
+// With `terms_stay`, this is what makes a batch's rate the one that it was claimed at.
+pub inline fn claims_get_current_terms(before: State, after: State) -> Bool {
+  after.batches.all_changes(before.batches, (_, was, now) => match (was, now) {
+    (none, some(batch)) => before.shapes.get(batch.lot.shape) is some(shape)
+      and batch.rate == shape.rate
+      and batch.pieces_per_tile == shape.pieces_per_tile
+    else => true
+  })
+}
+
 pub inline fn claims_are_skilled(before: State, after: State, user_id: Str) -> Bool {
   after.batches.all_changes(before.batches, (_, was, now) => match (was, now) {
     (none, some(batch)) => batch.cutter == user_id

@@ -210,6 +210,20 @@ pub State is saved_state.Stored {
     )
     proved require undisturbed
 
+    stocked =
+      tx.keeps_rule("every tile is accounted for", rules.tiles_add_up(before, after, tx.role))
+    proved require stocked
+
+    possible =
+      tx.keeps_rule("a count fits the tiles that were used", rules.counts_fit_tiles(before, after))
+    proved require possible
+
+    current_terms = tx.keeps_rule(
+      "a new batch has its shape's rate and yield",
+      rules.claims_get_current_terms(before, after),
+    )
+    proved require current_terms
+
     skilled = tx.keeps_rule(
       "a cutter claims only shapes they're skilled in",
       rules.claims_are_skilled(before, after, tx.user_id),

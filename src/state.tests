@@ -31,7 +31,10 @@ fn ten_stars(glaze: Str) -> Panel {
 // Amina is cutting a batch of stars, and ten more are left over.
 fn sample() -> State {
   var state = State {}
-  state.shapes.insert("star", Shape { pieces_per_tile: 10, rate: 50 })
+  for shape in ["star", "kite"] {
+    state.shapes.insert(shape, Shape { pieces_per_tile: 10, rate: 50 })
+  }
+
   state.workers.insert("amina", Worker { name: "amina", trades: Trades { skills: ["star"] } })
   state.motifs.insert("rosette", Motif { design: design_of(4), kit: Map.of_pairs([(star, 4)]) })
   state.glazes.insert("green-1", Glaze { color: "green", tiles: 5 })
@@ -128,10 +131,58 @@ test "a panel has a design, and isn't replaced by one with other needs" {
   }
 }
 
+fn stock(edit state: State, glaze: Str, tiles: Size) {
+  state.glazes.put(glaze, Glaze { color: "green", tiles })
+}
+
+fn hand_out(edit state: State, batch: Batch) {
+  state.batches.insert("next", batch)
+  stock(edit state, "green-1", 4)
+}
+
 test "a cutter claims only shapes they're skilled in" {
-  expect is_allowed("amina", state => state.batches.insert("next", batch_of("amina")))
-  expect not is_allowed("amina", state => state.batches.insert("next", batch_of("amina", "kite")))
-  expect not is_allowed("badr", state => state.batches.insert("next", batch_of("amina")))
+  expect is_allowed("amina", state => hand_out(edit state, batch_of("amina")))
+  expect not is_allowed("amina", state => hand_out(edit state, batch_of("amina", "kite")))
+  expect not is_allowed("badr", state => hand_out(edit state, batch_of("amina")))
+}
+
+test "a batch is claimed at its shape's rate and yield" {
+  (rate, pieces_per_tile) = each((49, 10), (51, 10), (50, 11))
+  expect not is_allowed("amina", state => hand_out(edit state, Batch {
+    ..batch_of("amina"),
+    rate,
+    pieces_per_tile,
+  }))
+}
+
+test "a batch's tiles come off its own shelf, and no others do" {
+  (first, second) = each((5, 5), (3, 5), (5, 4), (4, 4))
+  expect not is_allowed("amina", state => {
+    hand_out(edit state, batch_of("amina"))
+    stock(edit state, "green-1", first)
+    stock(edit state, "green-2", second)
+  })
+}
+
+test "unused tiles go back on the shelf, even when the master counts" {
+  (checker, tiles) = (each("laila", "master"), each(5, 6, 7))
+  was_allowed = is_allowed(checker, state => {
+    count = Count { checker, good: 0, unused_tiles: 1, counted_at: Moment.epoch() }
+    state.batches.put("first", Batch { ..batch_of("amina"), count })
+    stock(edit state, "green-1", tiles)
+  })
+
+  expect was_allowed == (tiles == 6)
+}
+
+test "only the master fires tiles or takes stock" {
+  (user_id, glaze) = (each("master", "laila"), each("green-1", "green-3"))
+  expect is_allowed(user_id, state => stock(edit state, glaze, 9)) == (user_id == "master")
+}
+
+test "a count is no more than the tiles could give" {
+  good = each(10, 11)
+  expect is_allowed("laila", state => accept(edit state, "laila", good)) == (good == 10)
 }
 
 test "nobody counts their own batch" {

@@ -14,6 +14,12 @@ pub fn add_routes(edit router: http.Router<Text>) {
   router.write("POST /workers/:id/payouts", pay_out)
 }
 
+// This doesn't call `permit_record`, or a mistake there would change the claims along with the
+// code.
+spec fn may_see_pay(caller: SignedIn<Text>, cutter: Str) -> Bool {
+  caller.id == cutter or caller.role >= access.master_role
+}
+
 data PayView is Json {
   cutter: Text,
   name: Text,
@@ -43,10 +49,22 @@ fn list(_: Staff<Text>, request: Request, paging: Paging) -> Page<PayView> {
 }
 
 fn show(caller: SignedIn<Text>, request: Request, id: Str) -> PayView {
-  database.read(request, state => {
-    access.permit_record(state, caller, id)
-    view(state, id)
-  })
+  database.read(request, state => report(state, caller, id))
+}
+
+fn report(state: State, caller: SignedIn<Text>, id: Str) -> PayView {
+  claim if succeeds {
+    ledger = state.ledgers.row(id) else Ledger {}
+    result.pieces_accepted == ledger.pieces
+      and result.earned_centimes == ledger.earned
+      and result.paid_centimes == ledger.paid
+      and result.owed_centimes == ledger.earned - ledger.paid
+  }
+
+  claim fails == not (may_see_pay(caller, id) and state.workers.has(id))
+
+  access.permit_record(state, caller, id)
+  view(state, id)
 }
 
 data PayoutView is Json { id: Text, amount_centimes: Int, paid_at: Moment }
@@ -61,11 +79,21 @@ fn list_payouts(
   id: Str,
   paging: Paging,
 ) -> Page<PayoutView> {
-  database.read(request, state => {
-    access.permit_record(state, caller, id)
-    rows = state.payouts.all_with_key(it => it.cutter, id).reversed()
-    pages.of(rows.page(paging.cursor, paging.limit, (key, payout) => payout_view(key, payout)))
-  })
+  database.read(request, state => payouts_of(state, caller, id, paging))
+}
+
+fn payouts_of(state: State, caller: SignedIn<Text>, id: Str, paging: Paging) -> Page<PayoutView> {
+  claim if succeeds {
+    may_see_pay(caller, id) and every item in result.items {
+      state.payouts.row(item.id) is some(payout)
+        and payout.cutter == id
+        and item.amount_centimes == payout.amount
+    }
+  }
+
+  access.permit_record(state, caller, id)
+  rows = state.payouts.all_with_key(it => it.cutter, id).reversed()
+  pages.of(rows.page(paging.cursor, paging.limit, (key, payout) => payout_view(key, payout)))
 }
 
 data NewPayout is Json { amount_centimes: Amount }
@@ -86,4 +114,35 @@ fn pay_out(master: Staff<Text>, request: Request, id: Str, new: NewPayout) -> Re
     state.payouts.insert(payout_id, payout)
     http.json_of(201, payout_view(payout_id, payout))
   })
+}
+
+type Outcome<T> = replied(T) | refused(error.Error)
+
+fn outcome<T>(reply: fn() -> T fails error.Error) -> Outcome<T> {
+  :replied(reply() catch refusal { return :refused(refusal) })
+}
+
+// Nothing calls this. It proves that a cutter's pay makes no difference to any pay report that
+// another worker asks for, nor to how they're refused that cutter's payouts.
+pub fn hidden_pay_changes_no_reply(
+  edit state: State,
+  caller: SignedIn<Text>,
+  asked_id: Str,
+  paging: Paging,
+  other_ledger: Ledger,
+  payout_id: Str,
+  other_payout: Payout,
+) -> ProofOnly<Bool> fails nothing {
+  claim result
+
+  cutter = other_payout.cutter
+  if caller.id == cutter or caller.role >= access.master_role { return proof_only(true) }
+
+  report_before = outcome(() => report(state, caller, asked_id))
+  payouts_before = outcome(() => payouts_of(state, caller, cutter, paging))
+  state.ledgers.put(cutter, other_ledger)
+  state.payouts.put(payout_id, other_payout)
+  report_after = outcome(() => report(state, caller, asked_id))
+  payouts_after = outcome(() => payouts_of(state, caller, cutter, paging))
+  proof_only(identical(report_before, report_after) and identical(payouts_before, payouts_after))
 }

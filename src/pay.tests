@@ -1,7 +1,9 @@
 import tasks
-import server/scenarios
+import server/scenarios { anonymous, Reply, TestClient }
+import server/two_worlds
 import ./scenes {
-  add_panel, claim_batch, count, cut, hire_cutter, id_of, open_workshop, put_shape, with_server,
+  add_panel, claim_batch, count, cut, hire, hire_cutter, id_of, open_workshop, put_shape,
+  with_server,
 }
 
 with scenarios
@@ -60,4 +62,61 @@ test "whatever fails, a count that's sent again is paid for and reserved once" {
     expect master.get("/pay").int_at("items.0.earned_centimes") == 200
     expect master.get("/panels/{panel}").int_at("missing") == 6
   })
+}
+
+// Returns a cutter, a checker and a setter who all have something to do, and a stranger.
+fn others_at_work(master: TestClient) -> List<TestClient> {
+  badr = hire_cutter(master, "badr", 0)
+  _ = add_panel(master, [("kite", "green", 10)])
+  _ = cut(badr, master, good: 10)
+  _ = master.post("/workers/{id_of(badr)}/payouts", `{"amount_centimes":100}`)
+  _ = add_panel(master, [("kite", "green", 500)])
+  _ = claim_batch(badr)
+  [
+    badr,
+    hire(master, "laila", `{"is_checker":true}`),
+    hire(master, "omar", `{"is_setter":true}`),
+    anonymous(),
+  ]
+}
+
+test "no other worker can tell that a cutter has been paid" {
+  set_time_limit(5m)
+  two_worlds.run(with_server, worlds => {
+    master = open_workshop()
+    amina = hire_cutter(master, "amina", 0)
+    _ = add_panel(master, [("star", "green", 10)])
+    _ = cut(amina, master, good: 10)
+    (outsiders, payouts) = (others_at_work(master), "/workers/{id_of(amina)}/payouts")
+    _ = worlds.secretly(
+      owner: amina,
+      outsiders,
+      () => master.post(payouts, `{"amount_centimes":500}`),
+    )
+  })
+}
+
+// A checker is left out, since they see each batch's rate and count.
+test "no other cutter or setter can tell what a cutter has earned" {
+  set_time_limit(5m)
+  two_worlds.run(with_server, worlds => {
+    master = open_workshop()
+    amina = hire_cutter(master, "amina", 0)
+    outsiders = others_at_work(master).filter(client => client.name != "laila")
+    _ = add_panel(master, [("star", "green", 10)])
+    _ = worlds.secretly_either(
+      owner: amina,
+      outsiders,
+      () => earn(master, amina, rate: 70),
+      () => earn(master, amina, rate: 90),
+    )
+  })
+}
+
+// Everyone sees the rates and the pieces, so these end up the same whatever the cutter earns.
+fn earn(master: TestClient, cutter: TestClient, rate: Int) -> Reply {
+  _ = put_shape(master, "star", 10, rate)
+  reply = cut(cutter, master, good: 10)
+  _ = put_shape(master, "star", 10, 50)
+  reply
 }

@@ -69,6 +69,7 @@ fn apply(edit state: State, id: Str, count: Count) {
 // starts at the back of the queue, and comes to the panels that are on offer last.
 fn free_up(edit state: State, lot: Lot, wanted: Int) {
   claim state.only_moves_pieces(old state)
+  claim state.new_glazes_match(old state)
 
   kind = Kind { color: state.glaze(lot.glaze).color, shape: lot.shape }
   offered = state.panels.all_with_key(it => it.status, Status.offered.name).keys()

@@ -54,6 +54,7 @@ pub fn Panel.new(title: Str, kit: Kit) -> Panel {
   claim every kind: Kind { result.lines.get(kind)?.needed == kit.get(kind) }
   claim every _, line in result.lines { line.reserved == 0 }
   claim every lot: Lot { result.held_from(lot) == 0 }
+  claim result.glazes.is_empty()
 
   var lines = Map<Kind, Line>()
   for kind, needed in kit { lines[kind] = Line { needed } }

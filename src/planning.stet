@@ -8,13 +8,21 @@ import ./state { State }
 // The glaze batches of each color that the queue uses, and what the queue wants from them.
 pub data Outlook { yields: Yields, shelves: Map<Text, List<Shelf>> }
 
+spec fn have_their_colors(state: State, by_color: Map<Text, List<Shelf>>) -> Bool {
+  every color, of_color in by_color {
+    every shelf in of_color { state.has_color(shelf.glaze, color) }
+  }
+}
+
 pub fn outlook(state: State, waiting: [Queued]) -> Outlook {
-  var yields = Map<Text, Yield>(), by_color = Map<Text, List<Shelf>>()
+  claim have_their_colors(state, result.shelves)
+
+  var yields = Map<Text, Yield>(), colors = Set<Text>()
   var wanted = Map<Text, Counts>()  // by glaze batch
   for queued in waiting {
     for kind, line in queued.panel.lines {
       _ = yields.get_or_insert_by(kind.shape, () => workshop_yield(state, kind.shape))
-      _ = by_color.get_or_insert(kind.color, [])
+      colors.add(kind.color)
       glaze = queued.panel.glazes.get(kind.color) else continue
       wanted.get_or_insert(glaze, Map()).get_or_insert(kind.shape, 0) += line.missing()
     }
@@ -25,24 +33,39 @@ pub fn outlook(state: State, waiting: [Queued]) -> Outlook {
     wanted.get_or_insert(lot.glaze, Map()).get_or_insert(lot.shape, 0) -= pieces
   }
 
-  for color, edit of_color in by_color {
-    for (name, glaze) in state.glazes.all_with_key(it => it.color, color).to_list() {
-      var shelf = Shelf(name, glaze.tiles)
-      if wanted.get(name) is some(counts) {
-        for shape, pieces in counts { shelf.add_demand(shape, pieces, yields) }
-      }
+  var by_color = Map<Text, List<Shelf>>()
+  for color in colors {
+    invariant have_their_colors(state, by_color)
 
-      for row in state.leftovers.all().from(Lot { glaze: name, shape: "" }) {
-        if row.key().glaze != name { break }
-        shape = row.key().shape
-        if yields.has(shape) { shelf.add_demand(shape, -row.value(), yields) }
-      }
-
-      of_color.push(shelf)
-    }
+    glazes = state.glazes.all_with_key(it => it.color, color).to_list()
+    by_color[color] =
+      glazes.map(((name, glaze)) => shelf_for(state, name, glaze.tiles, wanted, yields))
   }
 
   Outlook { yields, shelves: by_color }
+}
+
+fn shelf_for(
+  state: State,
+  glaze: Str,
+  tiles: Int,
+  wanted: Map<Text, Counts>,
+  yields: Yields,
+) -> Shelf {
+  claim result.glaze == glaze
+
+  var shelf = Shelf(glaze, tiles)
+  if wanted.get(glaze) is some(counts) {
+    for shape, pieces in counts { shelf.add_demand(shape, pieces, yields) }
+  }
+
+  for row in state.leftovers.all().from(Lot { glaze, shape: "" }) {
+    if row.key().glaze != glaze { break }
+    shape = row.key().shape
+    if yields.has(shape) { shelf.add_demand(shape, -row.value(), yields) }
+  }
+
+  shelf
 }
 
 fn workshop_yield(state: State, shape: Str) -> Yield {
@@ -66,6 +89,7 @@ pub fn unglazed(panel: Panel) -> Map<Text, Counts> {
 // Call this at the end of any change that adds panels, tiles or pieces, or frees them.
 pub fn settle(edit state: State) {
   claim state.only_moves_pieces(old state)
+  claim state.new_glazes_match(old state)
 
   var waiting = queue.in_order(state)
 
@@ -99,6 +123,7 @@ fn on_hand(state: State, panel: Panel) -> Int {
 fn fill(edit state: State, id: Str) {
   proved require state.is_open(id)
   claim state.only_moves_pieces(old state)
+  claim state.new_glazes_match(old state)
 
   var panel = state.panel(id)
   for kind in panel.lines.keys() { panel.reserve(kind, edit state.leftovers) }
@@ -109,6 +134,7 @@ fn fill(edit state: State, id: Str) {
 fn choose_glazes(edit state: State, waiting: [Queued]) -> Bool {
   proved require every queued in waiting { state.is_open(queued.id) }
   claim state.only_moves_pieces(old state)
+  claim state.new_glazes_match(old state)
 
   if waiting.all(queued => unglazed(queued.panel).is_empty()) { return false }
   var ahead = outlook(state, waiting), has_chosen = false
@@ -124,6 +150,16 @@ fn choose_glazes(edit state: State, waiting: [Queued]) -> Bool {
 
 // Returns a glaze batch for each of the panel's colors that lacks one and can be covered.
 fn Outlook.promise(edit self, panel: Panel) -> Map<Text, Text> {
+  claim every color, glaze in result {
+    (old @shelves).get(color) is some(of_color) and of_color.any(shelf => shelf.glaze == glaze)
+  }
+
+  claim every color, of_color in @shelves {
+    (old @shelves).get(color) is some(earlier)
+      and earlier.size == of_color.size
+      and every at in 0..of_color.size { of_color[at].glaze == earlier[at].glaze }
+  }
+
   var glazes = Map<Text, Text>()
   for color, wanted in unglazed(panel) {
     at = shelves.choose(@shelves[color], wanted, @yields) else continue
@@ -136,10 +172,21 @@ fn Outlook.promise(edit self, panel: Panel) -> Map<Text, Text> {
 }
 
 fn give_glazes(edit state: State, id: Str, glazes: Map<Text, Text>) {
+  proved require every color, glaze in glazes { state.has_color(glaze, color) }
   proved require state.is_open(id)
   claim state.only_moves_pieces(old state)
+  claim state.new_glazes_match(old state)
 
   var panel = state.panel(id)
-  for color, glaze in glazes { panel.set_glaze(color, glaze) }
+  spec was = panel
+  for color, glaze in glazes {
+    invariant every lot: Lot { panel.held_from(lot) == was.held_from(lot) }
+    invariant every key, name in panel.glazes {
+      state.has_color(name, key) or was.glazes.get(key) == name
+    }
+
+    panel.set_glaze(color, glaze)
+  }
+
   state.panels.put(id, panel)
 }

@@ -5,7 +5,7 @@ import ./motifs
 import ./panel { Lot, Panel }
 import ./state { Batch, Design, State }
 
-pub fn catalog_stays(before: State, after: State) -> Bool {
+pub inline fn catalog_stays(before: State, after: State) -> Bool {
   after.shapes.all_changes(before.shapes, (_, _, shape) => shape is not none)
     and after.workers.all_changes(before.workers, (_, _, worker) => worker is not none)
     and after.glazes.all_changes(

@@ -138,6 +138,20 @@ pub spec fn State.is_open(self, id: Text) -> Bool { @panels.row(id)?.stage is so
 
 pub spec fn State.needs(self, id: Text, kind: Kind) -> Int { @panels.row(id)?.needs(kind) else 0 }
 
+pub spec fn State.has_color(self, glaze: Text, color: Text) -> Bool {
+  @glazes.row(glaze)?.color == color
+}
+
+// Whether each glaze batch that a panel has been given since `was` is of the color that it's for.
+pub spec fn State.new_glazes_match(self, was: State) -> Bool {
+  every id: Text, color: Text {
+    if @panels.row(id) is some(now) and now.glazes.get(color) is some(glaze) {
+      @has_color(glaze, color)
+        or (was.panels.row(id) is some(earlier) and earlier.glazes.get(color) == glaze)
+    }
+  }
+}
+
 // The pieces of a lot that are left over, or in a panel at any stage.
 spec fn State.placed(self, lot: Lot) -> Int {
   panel.left(@leftovers, lot) + @panels.sum(it => it.held_from(lot))
@@ -171,19 +185,16 @@ pub State is saved_state.Stored {
   // every route.
   fn rules(before: State, after: State, edit tx: Tx) {
     tx.guard_rule(
-      "shapes, workers and glaze colors stay on the books",
-      rules.catalog_stays(before, after),
-    )
-    tx.guard_rule(
       "a panel stays, with glazes of the right colors",
       rules.colors_match(before, after),
     )
     tx.guard_rule("every accepted piece is in one place", rules.pieces_add_up(before, after))
-
     tx.guard_rule("a kit is what its design adds up to", rules.kits_add_up(before, after))
 
-    // Those last two rules are written to be quick. This is what they mean, and only tests skip it.
+    // Those three are written to run quickly, so what they mean is proved here, in plainer terms.
+    // Only a test can skip the proof.
     if not tx.skips_proof {
+      proved require after.new_glazes_match(before)
       proved require rules.new_kits_follow_designs(before, after)
       proved require every id: Text, kind: Kind {
         not before.panels.has(id) or after.needs(id, kind) == before.needs(id, kind)
@@ -193,6 +204,12 @@ pub State is saved_state.Stored {
         after.placed(lot) - before.placed(lot) == after.accepted(lot) - before.accepted(lot)
       }
     }
+
+    listed = tx.keeps_rule(
+      "shapes, workers and glaze colors stay on the books",
+      rules.catalog_stays(before, after),
+    )
+    proved require listed
 
     same_designs =
       tx.keeps_rule("a motif or a design never changes", rules.designs_stay(before, after))

@@ -75,6 +75,35 @@ test "when two setters take a panel at the same moment, only one gets it" {
   })
 }
 
+test "when a setter takes a panel just as the master takes its pieces, only one of them gets them" {
+  with_server(() => {
+    master = open_workshop()
+    id = add_panel(master, [("star", "green", 10)])
+    batch = cut(hire_cutter(master, "amina", 0), master, good: 10).text_at("id")
+    _ = add_glaze(master, "green-2", "green", 100)
+    omar = hire(master, "omar", `{"is_setter":true}`)
+    (method, path, form) = each(
+      ("POST", "/panels/{id}/cancel", ""),
+      ("PUT", "/panels/{id}/glaze", `{"glaze":"green-2"}`),
+      ("PUT", "/batches/{batch}/count", `{"good":9}`),
+    )
+
+    statuses = simulate(only: [], () => tasks.map_index(2, i => {
+      reply = if i == 0 {
+        omar.post("/panels/{id}/take", "")
+      } else {
+        master.call(method, path, form)
+      }
+
+      reply.status()
+    }))
+
+    expect statuses.sorted() == [200, 409]
+    expect (status_of(master, id) == "setting") == (statuses[0] == 200)
+    expect (master.get("/panels/{id}").int_at("missing") == 0) == (statuses[0] == 200)
+  })
+}
+
 test "a canceled panel's pieces go to other panels, unless a setter has them" {
   with_server(() => {
     master = open_workshop()

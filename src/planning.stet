@@ -98,7 +98,12 @@ pub fn settle(edit state: State) {
 
   // Whole panels come first, so pieces that would complete one aren't spread over others.
   var unfinished = List<Queued>()
+  spec before_filling = state
   for queued in take waiting {
+    // Filling a panel doesn't close any, so the rest can still be filled.
+    invariant state.only_moves_pieces(before_filling)
+    invariant every later in unfinished { before_filling.is_open(later.id) }
+
     is_covered = on_hand(state, queued.panel) == queued.panel.missing()
     if is_covered { fill(edit state, queued.id) } else { unfinished.push(queued) }
   }

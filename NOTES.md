@@ -11,10 +11,12 @@ SPEC.md is a short brief. These are the guesses that the owner is likeliest to w
   decides, since moving to another glaze batch means paying to cut that whole color again.
 - **What about pieces that break after they're accepted?** There's no write-off. A setter's breakage
   can be made good by entering a small panel and giving it the same glaze batch.
+- **Should a checker see a batch's rate?** Here they see any batch, with its cutter, rate and count,
+  so they can add up what a cutter has earned, though not what's been paid.
 
 ## What must always hold
 
-1. A setter is never offered a panel that lacks a piece.
+1. A setter is never offered a panel that lacks a piece, and a panel that they have keeps its pieces.
 2. All pieces of one color in a panel come from the same glaze batch.
 3. No piece is promised to two panels, and no accepted piece goes missing: each is reserved for one
    panel, or is a leftover.
@@ -22,6 +24,8 @@ SPEC.md is a short brief. These are the guesses that the owner is likeliest to w
    and isn't paid twice for them.
 5. A panel's kit has exactly the pieces that its motifs add up to.
 6. A cutter only gets shapes they're skilled in, and never counts their own work.
+7. Tiles leave a shelf only in a batch, and come back only unused, unless the master takes stock.
+8. A cutter's pay report and payouts are for them and the master alone.
 
 ## Other rules
 
@@ -36,7 +40,9 @@ Glaze batches and leftovers
 - A panel's color gets a glaze batch only when one can cover all of it, from leftovers and from tiles
   that aren't promised to other panels. Until then it isn't cut, and is listed under `to_fire`.
 - Of those that can, the one that needs the least cutting wins, and then the one with the most spare
-  tiles.
+  tiles, and then the first by name.
+- Glaze batches are chosen when the master changes shapes, tiles or panels, and at each count, but not
+  when a batch is claimed.
 - The master may choose any glaze batch of the color instead. The panel's pieces of that color then
   become leftovers, as all of a canceled panel's do. Neither is allowed while a setter has it.
 - Spare pieces go first to panels that they complete, and then in the queue's order. A panel keeps
@@ -45,8 +51,8 @@ Glaze batches and leftovers
 The queue
 - A tie between panels goes to the older. A panel that has a color with no glaze batch, or whose
   glaze batch has run out, comes after all the others.
-- A cutter gets the widest gap that they can fill in the first panel that has one. Pieces that are
-  expected from uncounted batches aren't handed out again.
+- A cutter gets the widest gap that they can fill in the first panel that has one, and a tie goes to
+  the first in its kit. Pieces that are expected from uncounted batches aren't handed out again.
 - A batch is whole tiles. It's capped by the tiles on the shelf and by the cutter's
   `max_batch_pieces`, but has at least one tile.
 - A cutter can have three uncounted batches. To give one up, even after a dismissal, a checker counts
@@ -58,6 +64,6 @@ The queue
 Counts and pay
 - A count can't be more than the used tiles could give. Whatever isn't good counts as broken.
 - If the master lowers a count, the pieces come out of the leftovers, then the back of the queue, and
-  then panels on offer. It's refused if they'd have to come from a setter.
+  then panels on offer, from the newest. It's refused if they'd have to come from a setter.
 - A count that's lowered after payday can leave a negative amount owed, which later work makes up.
 - A dismissed worker can't sign in again, but can still be paid.

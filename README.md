@@ -66,22 +66,46 @@ that's sent again with the same `Idempotency-Key` header is done only once.
 
 ## How sure it is
 
-**Proved**
+**Proved for every route,** including any that's added. These are also checked at each change. They
+say what a change may save, so they don't look again at older rows, and that a valid request is
+accepted is only tested.
+- Every accepted piece is in just one panel or among the leftovers, under its own glaze batch. So a
+  panel's pieces of one color all come from the one glaze batch that it has for that color, and it's
+  only ever given a batch of that color.
+- A new motif or panel has exactly the pieces that its stored design adds up to. Motifs, designs and
+  a panel's needs never change. That the stored design is the one that was sent is only tested.
+- A panel that a setter has can be given back or finished, by them or the master, and nothing else
+  about it changes. A set or canceled panel never changes.
+- A shelf loses exactly the tiles that are handed out, and gains those that come back unused. The
+  exception is a change by the master that touches no batch. That only firings and stocktakes do
+  that is only tested. A count is never more than its tiles could give.
+- A cutter's earnings follow the pieces accepted exactly, at the rate that the shape had when the
+  batch was claimed, and no payout is more than what's owed.
+- A cutter claims only shapes they're skilled in, and nobody counts their own batch.
+
+**Proved of the code that decides.** That the handlers pass it the right values, and send what it
+returns, is only tested.
 - A panel's status is `offered` exactly when every piece is reserved for it and it's neither taken
   nor canceled. A setter only ever has a whole kit. Listing panels by status is only tested.
-- Reserving moves pieces one for one out of the leftovers of the panel's glaze batch for that color,
-  and that glaze batch can't change while the panel holds any of them.
-- On every route, a cutter's earnings follow the pieces accepted exactly, at the rate that the batch
-  was claimed at, and no payout is more than what's owed. The pay reports are only tested.
-- On every route, a cutter claims only shapes they're skilled in, and nobody counts their own batch.
-- When a design is expanded, its counts are exactly the sum of its parts. Looking the parts up is
-  only tested.
-- For a given breakage, the tiles worked out are the fewest that should give enough good pieces.
-  Estimating the breakage, and capping the batch, are only tested.
+- Canceling a panel or releasing a color turns all of those pieces into leftovers of their own glaze
+  batch, and is refused only if the panel is with a setter, set or canceled.
+- For a given breakage, the tiles worked out are the fewest that should give enough good pieces. A
+  batch has at least one tile, no more than are on the shelf, and is over the cutter's limit only if
+  one tile is. Estimating the breakage, and a batch's exact size, are only tested.
+- A cutter's pay report shows their ledger. Only they and the master get it or their payouts, and
+  their pay makes no difference to a pay report that another worker asks for. The master's list of
+  everyone's pay is only tested.
 
-**Checked at every change,** which is refused if it fails: each accepted piece is in just one panel
-or among the leftovers, under its own glaze batch, and that batch has the right color.
-
-**Only tested:** the queue's order, the choice of glaze batch, tile needs, who may use each route,
-races, crashes and retries. Random days of work are compared with independent books, and
-test/full_workshop.stet runs the built server at its limits.
+**Only tested**
+- The queue's order, the size of a batch, the choice of glaze batch, which panel gets a spare piece,
+  what a correction takes back, and tile needs. Random days of work are compared at every step with
+  a plain model (src/model.tests) and with independent books (src/books.tests).
+- That no other route gives pay away. Other workers get the same replies whether or not a cutter
+  has been paid, and other cutters and setters do whatever rate the cutter earned at. A checker sees
+  each batch's rate and count, so they can add up earnings. Timing isn't compared.
+- Who may use each route, races, crashes and retries.
+- Speed. test/full_workshop.stet runs the built server at its limits, and test/nearly_covered.stet
+  with 10,000 glaze batches that each fall a tile short of a panel. Leftovers have no limit. Measured
+  by hand, planning took 1 s of its 2 s with 500 of the largest panels waiting for a glaze batch, and
+  100,000 rows of leftovers in batches that nearly covered them. Past that limit a change gets 422
+  and saves nothing.

@@ -16,7 +16,8 @@ SPEC.md is a short brief. These are the guesses that the owner is likeliest to w
 
 ## What must always hold
 
-1. A setter is never offered a panel that lacks a piece, and a panel that they have keeps its pieces.
+1. A setter is never offered a panel that lacks a piece, and a panel that they have keeps its
+   pieces.
 2. All pieces of one color in a panel come from the same glaze batch.
 3. No piece is promised to two panels, and no accepted piece goes missing: each is reserved for one
    panel, or is a leftover.
@@ -41,8 +42,8 @@ Glaze batches and leftovers
   that aren't promised to other panels. Until then it isn't cut, and is listed under `to_fire`.
 - Of those that can, the one that needs the least cutting wins, and then the one with the most spare
   tiles, and then the first by name.
-- Glaze batches are chosen when the master changes shapes, tiles or panels, and at each count, but not
-  when a batch is claimed.
+- Glaze batches are chosen at each count, and when the master changes a shape or a shelf, or enters,
+  cancels or reglazes a panel. Claiming a batch doesn't choose any.
 - The master may choose any glaze batch of the color instead. The panel's pieces of that color then
   become leftovers, as all of a canceled panel's do. Neither is allowed while a setter has it.
 - Spare pieces go first to panels that they complete, and then in the queue's order. A panel keeps

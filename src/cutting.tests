@@ -42,6 +42,20 @@ test "a panel that can't be finished waits behind one that can" {
   })
 }
 
+test "two panels can't both count on a glaze batch's last pieces" {
+  with_server(() => {
+    master = open_workshop()
+    for color in ["blue", "white"] { _ = add_glaze(master, "{color}-1", color, 100) }
+    _ = add_panel(master, [("star", "green", 10)])
+    _ = add_panel(master, [("star", "green", 10), ("kite", "blue", 10)])
+    _ = add_panel(master, [("kite", "white", 90)])
+    _ = master.put("/glazes/green-1/tiles", `{"tiles":1}`)
+
+    amina = hire_cutter(master, "amina", 0)
+    for color in ["green", "white", "blue"] { expect claim_batch(amina).text_at("color") == color }
+  })
+}
+
 test "a cutter gets only their own shapes, within their limit and the tiles on the shelf" {
   with_server(() => {
     master = open_workshop()

@@ -1,6 +1,7 @@
 import server/scenarios
 import ./scenes {
-  add_glaze, add_panel, cut, glaze_of, hire_cutter, log_in, open_workshop, put_shape, with_server,
+  add_glaze, add_panel, cut, glaze_of, hire_cutter, log_in, open_workshop, put_shape, status_of,
+  with_server,
 }
 
 with scenarios
@@ -47,5 +48,21 @@ test "a panel that has just been given its glaze batch takes its place in the qu
     _ = master.post("/panels/{canceled}/cancel", "")
     expect master.get("/panels/{smaller}").int_at("missing") == 5
     expect master.get("/panels/{larger}").int_at("missing") == 50
+  })
+}
+
+test "a glaze batch's last pieces go to a panel that they're enough for" {
+  with_server(() => {
+    master = open_workshop()
+    _ = add_glaze(master, "blue-1", "blue", 100)
+    finishable = add_panel(master, [("star", "green", 10), ("kite", "blue", 20)])
+    stranded = add_panel(master, [("star", "green", 15)])
+    _ = master.put("/glazes/green-1/tiles", `{"tiles":1}`)
+
+    amina = hire_cutter(master, "amina", 0)
+    expect cut(amina, master, good: 10).text_at("glaze") == "green-1"
+    expect cut(amina, master, good: 20).text_at("glaze") == "blue-1"
+    expect status_of(master, finishable) == "offered"
+    expect master.get("/panels/{stranded}").int_at("missing") == 15
   })
 }

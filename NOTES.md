@@ -50,8 +50,10 @@ Glaze batches and leftovers
   what it has reserved, even if a smaller one comes along.
 
 The queue
-- A tie between panels goes to the older. A panel that has a color with no glaze batch, or whose
-  glaze batch has run out, comes after all the others.
+- A tie between panels goes to the older. A panel that's held up comes after all the others.
+- A panel is held up if it has a color with no glaze batch, or if a glaze batch has run out and its
+  last pieces aren't enough. Those are the ones that are spare or expected from uncounted batches,
+  less what nearer panels need that aren't held up themselves.
 - A cutter gets the widest gap that they can fill in the first panel that has one, and a tie goes to
   the first in its kit. Pieces that are expected from uncounted batches aren't handed out again.
 - A batch is whole tiles. It's capped by the tiles on the shelf and by the cutter's

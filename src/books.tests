@@ -6,7 +6,9 @@ import sim
 import server/scenarios { TestClient, kill, start }
 import ./days { Color, Losses, Shape, Sketch, Step }
 import ./model { Hands, Model }
-import ./seen { SeenBatch, SeenCount, SeenGlaze, SeenLeftover, SeenNeeds, SeenPanel, SeenPay }
+import ./seen {
+  SeenBatch, SeenCount, SeenGlaze, SeenLeftover, SeenLine, SeenNeeds, SeenPanel, SeenPay,
+}
 import ./scenes { add_glaze, claim_batch, hire, id_of, log_in, put_shape, with_server }
 
 data Items<T> { items: List<T> }
@@ -307,6 +309,41 @@ fn Books.audit_pieces(self, panels: [SeenPanel], leftovers: [SeenLeftover]) {
   expect unplaced.all((_, pieces) => pieces == 0)
 }
 
+// Whether a line lacks more than its glaze batch can still give, if these pieces turn up too.
+fn Books.falls_short(self, line: SeenLine, extra: Int) -> Bool {
+  glaze = line.glaze else return true
+  @shelves[glaze] == 0 and line.reserved + extra < line.needed
+}
+
+// The pieces that would come of a line's uncounted batches if none broke.
+fn Books.being_cut(self, line: SeenLine) -> Int {
+  @work
+    .filter(work => work.batch.glaze == line.glaze and work.batch.shape == line.shape)
+    .sum(work => if work.count is none { work.batch.pieces } else { 0 })
+}
+
+// The pieces of the same lot as `wanted` that a panel has gained since `before`.
+fn gained(panel: SeenPanel, before: [SeenPanel], wanted: SeenLine) -> Int {
+  had = before.filter(was => was.id == panel.id).sum(was => held(was, wanted))
+  max(held(panel, wanted) - had, 0)
+}
+
+fn held(panel: SeenPanel, wanted: SeenLine) -> Int {
+  panel.kit
+    .filter(line => line.glaze == wanted.glaze and line.shape == wanted.shape)
+    .sum(line => line.reserved)
+}
+
+// No panel is left stranded for want of pieces that have just gone to others that are stranded too.
+fn Books.audit_waste(self, before: [SeenPanel]) {
+  stranded = @list<SeenPanel>("/panels?status=cutting")
+    .filter(panel => panel.kit.any(line => @falls_short(line, @being_cut(line))))
+  for panel in stranded {
+    others = stranded.filter(other => other.id != panel.id)
+    expect panel.kit.any(line => @falls_short(line, others.sum(it => gained(it, before, line))))
+  }
+}
+
 fn Books.audit_pay(self) {
   pay = @list<SeenPay>("/pay")
   for cutter in @cutters {
@@ -334,8 +371,10 @@ fn run_day(steps: [Step]) {
   with_server(() => {
     var books = Books()
     for step in steps {
+      before = books.list<SeenPanel>("/panels")
       books.run(step)
       books.audit()
+      books.audit_waste(before)
       books.compare_with_model()
     }
 
@@ -355,4 +394,9 @@ test "the books and the model agree at every step, and every panel can be finish
 test "the books and the model agree all through a long day" (seed: sim.Seed) with scenarios {
   set_time_limit(5m)
   run_day(days.long_day(seed, 80))
+}
+
+test "the books and the model agree when a glaze batch runs out" (seed: sim.Seed) with scenarios {
+  set_time_limit(5m)
+  run_day(days.lean_day(seed))
 }

@@ -40,6 +40,25 @@ pub fn long_day(seed: Int, size: Size) -> List<Step> {
   List.filled_by(size, _ => any_step(edit rng))
 }
 
+// The green runs out while several panels want it, and there's plenty of blue.
+pub fn lean_day(seed: Int) -> List<Step> {
+  var rng = random.new(u64(seed))
+  var steps: List<Step> = [:set_terms(:square, 8, few(edit rng)), :fire(:blue, 12)]
+  for _ in 0..4 {
+    green: Part = :pieces(:star, :green, rng.between(1, 6))
+    blue: Part = :pieces(any_shape(edit rng), :blue, few(edit rng))
+    steps.push(:enter(Sketch { first: green, second: if rng.chance(0.6) { blue } else { none } }))
+  }
+
+  steps.push(:stocktake(0, rng.between(1, 2)))
+  steps + List.filled_by(12, _ => match rng.below(10) {
+    0..=3 => Step.claim_work(pick(edit rng))
+    4..=7 => Step.check_work(pick(edit rng), any_losses(edit rng))
+    8 => Step.cancel(pick(edit rng))
+    else => any_step(edit rng)
+  })
+}
+
 fn any_step(edit rng: Rng) -> Step {
   match rng.below(100) {
     0..=3 => :set_terms(any_shape(edit rng), few(edit rng), few(edit rng))

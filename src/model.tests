@@ -50,12 +50,18 @@ fn Model.tiles_on(self, glaze: Text?) -> Int { @glazes[glaze else return 0].tile
 
 // Returns the positions of the panels that lack pieces, in the order that they're served.
 fn Model.queue(self) -> List<Int> {
-  @with_status("cutting").sorted_by(at => {
-    kit = @panels[at].kit
-    is_stuck =
-      kit.any(line => @tiles_on(line.glaze) == 0 and lacks(line) > @coming(line.glaze, line.shape))
-    (is_stuck, kit.sum(lacks), at)
-  })
+  var moving = List<Int>(), stuck = List<Int>()
+  for at in @with_status("cutting").sorted_by(at => (@panels[at].kit.sum(lacks), at)) {
+    is_stuck = @panels[at].kit.any(line => {
+      wanted = lacks(line) + in_lot(@lines_of(moving), line.glaze, line.shape).sum(lacks)
+      spare = max(@left_over(line.glaze, line.shape), 0)  // A lower count overdraws it at first.
+      @tiles_on(line.glaze) == 0 and wanted > spare + @coming(line.glaze, line.shape)
+    })
+
+    if is_stuck { stuck.push(at) } else { moving.push(at) }
+  }
+
+  moving + stuck
 }
 
 // With no cutter, this is the whole workshop's figure.

@@ -96,21 +96,29 @@ pub fn settle(edit state: State) {
   // A panel that gets a glaze batch may no longer be held up.
   if choose_glazes(edit state, waiting) { waiting = queue.in_order(state) }
 
-  // Whole panels come first, so pieces that would complete one aren't spread over others.
-  var unfinished = List<Queued>()
-  spec before_filling = state
-  for queued in take waiting {
-    // Filling a panel doesn't close any, so the rest can still be filled.
-    invariant state.only_moves_pieces(before_filling)
-    invariant every later in unfinished { before_filling.is_open(later.id) }
+  // Whole panels come first, so pieces that would complete one aren't spread over others. They may
+  // take the last pieces that another panel was counting on.
+  if complete_panels(edit state, waiting) { waiting = queue.in_order(state) }
 
-    is_covered = on_hand(state, queued.panel) == queued.panel.missing()
-    if is_covered { fill(edit state, queued.id) } else { unfinished.push(queued) }
-  }
-
-  for queued in unfinished {
+  for queued in waiting {
     if on_hand(state, queued.panel) > 0 { fill(edit state, queued.id) }
   }
+}
+
+// Fills each panel that the leftovers can complete, and returns whether there was one.
+fn complete_panels(edit state: State, waiting: [Queued]) -> Bool {
+  proved require every queued in waiting { state.is_open(queued.id) }
+  claim state.only_moves_pieces(old state)
+  claim state.new_glazes_match(old state)
+
+  var has_filled = false
+  for queued in waiting {
+    if on_hand(state, queued.panel) < queued.panel.missing() { continue }
+    fill(edit state, queued.id)
+    has_filled = true
+  }
+
+  has_filled
 }
 
 // Returns how many of a panel's missing pieces are among the leftovers.

@@ -66,3 +66,21 @@ test "a glaze batch's last pieces go to a panel that they're enough for" {
     expect master.get("/panels/{stranded}").int_at("missing") == 15
   })
 }
+
+test "when a whole panel takes most of the last pieces, the rest go where they're still enough" {
+  with_server(() => {
+    master = open_workshop()
+    _ = add_glaze(master, "blue-1", "blue", 100)
+    canceled = add_panel(master, [("star", "green", 12)])
+    _ = cut(hire_cutter(master, "amina", 0), master, good: 12)
+    nearest = add_panel(master, [("star", "green", 6), ("kite", "blue", 1)])
+    whole = add_panel(master, [("star", "green", 8)])
+    finishable = add_panel(master, [("star", "green", 4), ("kite", "blue", 20)])
+    _ = master.put("/glazes/green-1/tiles", `{"tiles":0}`)
+
+    _ = master.post("/panels/{canceled}/cancel", "")
+    expect status_of(master, whole) == "offered"
+    expect master.get("/panels/{finishable}").int_at("missing") == 20
+    expect master.get("/panels/{nearest}").int_at("missing") == 7
+  })
+}

@@ -6,33 +6,56 @@ import ./state { State }
 pub data Queued { id: Text, panel: Panel }
 
 // Returns the panels that lack pieces, with the nearest to completion first. A tie goes to the
-// older one. Those that can't be finished from the tiles at hand come after all that can.
+// older one. Those that are held up for want of a glaze batch or its tiles come after the rest.
 pub fn in_order(state: State) -> List<Queued> {
   claim every queued in result { state.is_open(queued.id) }
 
-  coming = pieces_coming(state)
-  var ranked = List<((Bool, Int), Queued)>()
+  var ranked = List<(Int, Queued)>()
   for (id, panel) in take state.panels
       .all_with_key(it => it.status, Status.cutting.name)
       .to_list() {
     invariant every entry in ranked { state.is_open(entry.1.id) }
 
-    ranked.push(((is_held_up(state, panel, coming), panel.missing()), Queued { id, panel }))
+    ranked.push((panel.missing(), Queued { id, panel }))
   }
 
   ranked.sort_by(entry => entry.0)
 
-  var queue = List<Queued>()
-  for (_, queued) in take ranked { queue.push(queued) }
-  queue
+  coming = pieces_coming(state)
+  var promised = Map<Lot, Int>(), moving = List<Queued>(), held_up = List<Queued>()
+  for (_, queued) in take ranked {
+    if last_pieces_for(state, queued.panel, coming, promised) is some(share) {
+      for (lot, pieces) in share { promised.get_or_insert(lot, 0) += pieces }
+      moving.push(queued)
+    } else {
+      held_up.push(queued)
+    }
+  }
+
+  moving.append(held_up)
+  moving
 }
 
-fn is_held_up(state: State, panel: Panel, coming: Map<Lot, Int>) -> Bool {
-  panel.lines.any((kind, line) => {
-    if line.missing() == 0 { return false }
-    lot = panel.lot_for(kind) else return true
-    state.glaze(lot.glaze).tiles == 0 and line.missing() > (coming.get(lot) else 0)
-  })
+// Returns the pieces that a panel counts on from glaze batches that have run out, or none if it's
+// held up. Leftovers count, since a count turns expected pieces into those before they're shared.
+fn last_pieces_for(
+  state: State,
+  panel: Panel,
+  coming: Map<Lot, Int>,
+  promised: Map<Lot, Int>,
+) -> List<(Lot, Int)>? {
+  var share = List<(Lot, Int)>()
+  for kind, line in panel.lines {
+    if line.missing() == 0 { continue }
+    lot = try panel.lot_for(kind)
+    if state.glaze(lot.glaze).tiles > 0 { continue }
+
+    last_pieces = (state.leftovers.get(lot) else 0) + (coming.get(lot) else 0)
+    if line.missing() > last_pieces - (promised.get(lot) else 0) { return none }
+    share.push((lot, line.missing()))
+  }
+
+  share
 }
 
 // Returns the good pieces that are expected from the batches that haven't been counted yet.

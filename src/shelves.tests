@@ -1,4 +1,5 @@
 import random { Rng }
+import tasks
 
 // A tile should give two good stars.
 fn yields() -> Yields {
@@ -107,4 +108,22 @@ test "with many shapes and yields, the choice is the plain one, right at the edg
 
   for stock in stocks { expect_plain_choice([stock], wanted, mixed) }
   expect_plain_choice(stocks, wanted, mixed)
+}
+
+// An old glaze batch has little left on its shelf, and a few leftovers of every shape.
+test "a full queue is tried against years of used-up glaze batches within a change's time" {
+  shapes = List.filled_by(200, i => "shape-{i}")
+  each_of: Yields = Map.of(shapes, shape => (shape, Yield { per_tile: 20, breakage: 10 }))
+  used_up = Stock { tiles: 0, shortfalls: Map.of(shapes, shape => (shape, -9)) }.shelf(each_of)
+  expect_quick_refusal(used_up, Map.of(shapes, shape => (shape, 10)), each_of)
+}
+
+// Tries 500 panels against 10,000 glaze batches, which are the workshop's limits.
+fn expect_quick_refusal(short: Shelf, wanted: Counts, yields: Yields) {
+  shelves = List.filled(10_000, short)
+  chosen = tasks.isolated(limits: tasks.Limits { cpu: :total(2s) }, () => {
+    List.filled_by(500, _ => choose(shelves, wanted, yields))
+  })
+
+  expect chosen.all(at => at is none)
 }

@@ -1,4 +1,5 @@
 import random { Rng }
+import sim
 import tasks
 
 // A tile should give two good stars.
@@ -126,4 +127,28 @@ fn expect_quick_refusal(short: Shelf, wanted: Counts, yields: Yields) {
   })
 
   expect chosen.all(at => at is none)
+}
+
+// These have a few tiles at most, and leftovers that are often enough for one shape but not
+// another. A twentieth of a full queue gets a twentieth of the time.
+test "whatever old glaze batches have left over, a panel's choice is quick and right" (
+  seed: sim.Seed,
+) {
+  var rng = random.new(u64(seed)), mixed: Yields = Map()
+  for i in 0..rng.between(100, 200) {
+    mixed["shape-{i}"] = Yield { per_tile: rng.between(1, 12), breakage: rng.between(0, 30) }
+  }
+
+  wanted = Map.of(mixed.keys(), shape => (shape, rng.between(1, 60)))
+  stocks = List.filled_by(20, _ => {
+    Stock { tiles: rng.between(0, 3), shortfalls: any_counts(edit rng, mixed, -100, -1) }
+  })
+
+  old_shelves = stocks.map(stock => stock.shelf(mixed))
+  shelves = List.filled_by(10_000, at => old_shelves[at % old_shelves.size])
+  chosen = tasks.isolated(limits: tasks.Limits { cpu: :total(100ms) }, () => {
+    List.filled_by(25, _ => choose(shelves, wanted, mixed))
+  })
+
+  expect chosen.last() == some(choose_plainly(stocks, wanted, mixed))
 }

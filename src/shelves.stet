@@ -75,19 +75,29 @@ fn Cutting.save(edit self, want: Want, shortfall: Int) {
   @tiles -= want.alone.tiles - (want.cut.tiles_for(in_all) - want.cut.tiles_for(shortfall))
 }
 
-// Only the shapes that the two have in common make a difference, so this goes through the fewer.
-// A glaze batch that nothing has been asked of then takes no time, however large the panel is.
-fn Shelf.cutting_for(self, order: Order) -> Cutting {
+// Returns none if the glaze batch hasn't enough spare tiles. Years of old ones are tried for every
+// panel that's waiting, so this looks at as few shapes as it can.
+fn Shelf.cutting_for(self, order: Order) -> Cutting? {
+  spare = max(@spare_tiles(), 0)
+  if order.alone.tiles - @most_saved > spare { return none }
+
   var cutting = order.alone
-  if @shortfalls.size < order.wants.size {
+  if @shortfalls.size < min(order.wants.size, spare) {
+    // Little has been asked of this one, and only those shapes make a difference.
     for shape, shortfall in @shortfalls {
       cutting.save(order.wants.get(shape) else continue, shortfall)
     }
   } else {
-    for shape, want in order.wants { cutting.save(want, @shortfalls.get(shape) else continue) }
+    // One that's nearly used up runs short in the first few shapes.
+    var tiles_for_the_rest = order.alone.tiles
+    for shape, want in order.wants {
+      if @shortfalls.get(shape) is some(shortfall) { cutting.save(want, shortfall) }
+      tiles_for_the_rest -= want.alone.tiles
+      if cutting.tiles - tiles_for_the_rest > spare { return none }
+    }
   }
 
-  cutting
+  if cutting.pieces > 0 and cutting.tiles > @spare_tiles() { none } else { cutting }
 }
 
 // Returns the position of the glaze batch that can supply all of a panel's color with the least
@@ -96,11 +106,7 @@ pub fn choose(shelves: [Shelf], wanted: Counts, yields: Yields) -> Int? {
   order = Order(wanted, yields)
   var best: (Int, Int, Int)? = none
   for at, shelf in shelves {
-    // This only saves time. Years of old glaze batches are tried for every panel that's waiting.
-    if order.alone.tiles - shelf.most_saved > max(shelf.spare_tiles(), 0) { continue }
-
-    cutting = shelf.cutting_for(order)
-    if cutting.pieces > 0 and cutting.tiles > shelf.spare_tiles() { continue }
+    cutting = shelf.cutting_for(order) else continue
     offer = (cutting.pieces, -shelf.spare_tiles(), at)
     if best is not some(so_far) or offer < so_far { best = offer }
   }

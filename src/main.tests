@@ -18,11 +18,12 @@ fn set_up_crew(name: Str) -> Customer {
   cutter = hire_cutter(master, "{name}-cutter", 0)
   checker = hire(master, "{name}-checker", `{"is_checker":true}`)
   setter = hire(master, "{name}-setter", `{"is_setter":true}`)
-  spare = hire_cutter(master, "{name}-spare", 0)
+  leaver =
+    hire(master, "{name}-leaver", `{"skills":["star","kite"],"is_checker":true,"is_setter":true}`)
 
   panels = List.filled_by(3, _ => add_panel(master, [("star", name, 2)]))
   _ = master.put("/panels/{panels[2]}/glaze", "\{\"glaze\":\"{name}-2\"}")
-  for _ in 0..2 { _ = cut(cutter, checker, good: 2) }
+  for worker in [cutter, leaver] { _ = cut(worker, checker, good: 2) }
   batch = cut(cutter, checker, good: 1).text_at("id")
   _ = master.put("/batches/{batch}/count", `{"good":2}`)
   _ = master.post("/workers/{id_of(cutter)}/payouts", `{"amount_centimes":50}`)
@@ -34,6 +35,7 @@ fn set_up_crew(name: Str) -> Customer {
   _ = master.post("/panels/{add_panel(master, [("kite", name, 1)])}/cancel", "")
   _ = add_panel(master, [("star", name, 1), ("kite", name, 2)])
   _ = claim_batch(cutter)
+  _ = master.post("/workers/{id_of(leaver)}/dismiss", "")
 
   Customer {
     people: [master, cutter, checker, setter],
@@ -41,12 +43,13 @@ fn set_up_crew(name: Str) -> Customer {
       (cutter, "POST PUT /* except /logout /password /login /batches"),
       (checker, "POST PUT /* except /logout /password /login /batches/:id/count"),
       (checker, "PUT /batches/:id/count"),
+      // This test can't guess a password, so workers.tests tries those two routes.
+      (leaver, "GET POST PUT /* except /login /password /healthz"),
       (
         setter,
         "POST PUT /* except /logout /password /login /panels/:id/take /panels/:id/give-back /panels/:id/finish",
       ),
     ] + [cutter, checker, setter].map(worker => (worker, "GET /pay /tile-needs /workers")),
-    leavers: [(spare, master.new_request("POST", "/workers/{id_of(spare)}/dismiss", ""))],
   }
 }
 

@@ -25,6 +25,8 @@ test "a dismissed worker is shut out, and stays on the books" {
     omar = scenes.hire(master, "omar", `{"is_setter":true}`)
     expect master.post("/workers/{id_of(omar)}/dismiss", "").status() == 200
     expect omar.get("/shapes").status() == 401
+    form = `{"old_password":"omar password","new_password":"only omar knows"}`
+    expect omar.post("/password", form).status() == 401
     expect anonymous().post("/login", `{"name":"omar","password":"omar password"}`).status() == 403
     expect master.get("/workers").json_at("items.0.is_dismissed") == "true"
   })

@@ -8,11 +8,21 @@ SPEC.md is a short brief. These are the guesses that the owner is likeliest to w
   That finishes the most panels, but a steady flow of small ones can keep a large one waiting.
   There are no due dates.
 - **What if a glaze batch runs out halfway through a panel?** Here the panel waits and the master
-  decides, since moving to another glaze batch means paying to cut that whole color again.
+  decides, since moving to another glaze batch means paying to cut that whole color again. It waits
+  even if it has no piece of that color yet, when it could be moved by itself at no cost. And it
+  keeps its place in the queue until the shelf is empty, even if what's there is plainly too little.
 - **What about pieces that break after they're accepted?** There's no write-off. A setter's breakage
   can be made good by entering a small panel and giving it the same glaze batch.
 - **Should a checker see a batch's rate?** Here they see any batch, with its cutter, rate and count,
-  so they can add up what a cutter has earned, though not what's been paid.
+  so they can add up what a cutter has earned, though not what's been paid. Hiding it would do
+  little, since they make the counts and everyone sees each shape's rate.
+- **Should stocktakes be recorded?** Here one just overwrites the shelf. So if it finds tiles that a
+  count missed, and the count is then corrected too, they're added twice.
+- **Should old glaze batches be retired?** Here they and their leftovers are kept for good, and count
+  toward the 10,000. A great many leftovers can slow planning until counts are refused (README.md).
+  Retiring a batch, or a quota, would bound that, but means writing off pieces that were paid for.
+- **Can a payout be undone, or a master removed?** Here neither can. Starting with a new
+  `MASTER_NAME` adds a master, as when a password is lost, but the old account still works.
 
 ## What must always hold
 
@@ -38,8 +48,9 @@ Designs
 - A new panel is refused while 500 lack pieces, and a new glaze batch once there are 10,000.
 
 Glaze batches and leftovers
-- A panel's color gets a glaze batch only when one can cover all of it, from leftovers and from tiles
-  that aren't promised to other panels. Until then it isn't cut, and is listed under `to_fire`.
+- A panel's color gets a glaze batch only when one can cover all of it, from the leftovers, tiles and
+  pieces expected from uncounted batches that aren't promised to other panels. Until then it isn't
+  cut, and is listed under `to_fire`.
 - Of those that can, the one that needs the least cutting wins, and then the one with the most spare
   tiles, and then the first by name.
 - Glaze batches are chosen at each count, and when the master changes a shape or a shelf, or enters,

@@ -53,7 +53,7 @@ call $master POST /workers/$id/payouts '{"amount_centimes":1300}'
 | | `POST /glazes`, `PUT /glazes/:name/tiles` | `name`, `color`, `tiles`, or just `tiles` for a stocktake |
 | | `POST /motifs`, `POST /panels` | `name` or `title`, and a `design` of `pieces` and `motifs` |
 | | `PUT /panels/:id/glaze`, `POST /panels/:id/cancel` | `glaze`, which the panel then uses for that color |
-| | `PUT /batches/:id/count` | Corrects a count |
+| | `PUT /batches/:id/count` | Replaces the whole count, so send any `unused_tiles` again |
 | | `GET /tile-needs`, `GET /pay` | |
 | | `POST /workers/:id/payouts` | `amount_centimes` |
 | | `GET /workers`, `POST /workers` | `name`, `password`, `trades` |
@@ -105,7 +105,8 @@ returns, is only tested.
   each batch's rate and count, so they can add up earnings. Timing isn't compared.
 - Who may use each route, races, crashes and retries.
 - Speed. test/full_workshop.stet runs the built server at its limits, and test/nearly_covered.stet
-  with 10,000 glaze batches that each fall a tile short of a panel. Leftovers have no limit. Measured
-  by hand, planning took 1 s of its 2 s with 500 of the largest panels waiting for a glaze batch, and
-  100,000 rows of leftovers in batches that nearly covered them. Past that limit a change gets 422
-  and saves nothing.
+  with 10,000 glaze batches that each fall a tile short of a panel. Leftovers have no limit, and a
+  change that plans for more than 2 s gets 422 and saves nothing. Measured by hand, with 300,000 rows
+  of leftovers in 1,500 used-up glaze batches, a count took 0.06 s while 499 of the largest panels
+  waited for that color. But where each batch's leftovers covered all but the last of a panel's 200
+  shapes, about 300 waiting panels reached the limit.

@@ -111,19 +111,15 @@ test "with many shapes and yields, the choice is the plain one, right at the edg
   expect_plain_choice(stocks, wanted, mixed)
 }
 
-// An old glaze batch has little left on its shelf, and a few leftovers of every shape.
+// A workshop can have 500 panels waiting, and 10,000 glaze batches.
 test "a full queue is tried against years of used-up glaze batches within a change's time" {
   shapes = List.filled_by(200, i => "shape-{i}")
-  each_of: Yields = Map.of(shapes, shape => (shape, Yield { per_tile: 20, breakage: 10 }))
-  used_up = Stock { tiles: 0, shortfalls: Map.of(shapes, shape => (shape, -9)) }.shelf(each_of)
-  expect_quick_refusal(used_up, Map.of(shapes, shape => (shape, 10)), each_of)
-}
-
-// Tries 500 panels against 10,000 glaze batches, which are the workshop's limits.
-fn expect_quick_refusal(short: Shelf, wanted: Counts, yields: Yields) {
-  shelves = List.filled(10_000, short)
+  alike: Yields = Map.of(shapes, shape => (shape, Yield { per_tile: 20, breakage: 10 }))
+  wanted: Counts = Map.of(shapes, shape => (shape, 10))
+  used_up = Stock { tiles: 0, shortfalls: Map.of(shapes, shape => (shape, -9)) }
+  shelves = List.filled(10_000, used_up.shelf(alike))
   chosen = tasks.isolated(limits: tasks.Limits { cpu: :total(2s) }, () => {
-    List.filled_by(500, _ => choose(shelves, wanted, yields))
+    List.filled_by(500, _ => choose(shelves, wanted, alike))
   })
 
   expect chosen.all(at => at is none)

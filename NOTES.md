@@ -2,27 +2,8 @@
 
 ## Open questions
 
-SPEC.md is a short brief. These are the guesses that the owner is likeliest to want changed.
-
-- **What does "most needed" mean?** Here it's what the panel with the fewest missing pieces lacks.
-  That finishes the most panels, but a steady flow of small ones can keep a large one waiting.
-  There are no due dates.
-- **What if a glaze batch runs out halfway through a panel?** Here the panel waits and the master
-  decides, since moving to another glaze batch means paying to cut that whole color again. It waits
-  even if it has no piece of that color yet, when it could be moved by itself at no cost. And it
-  keeps its place in the queue until the shelf is empty, even if what's there is plainly too little.
-- **What about pieces that break after they're accepted?** There's no write-off. A setter's breakage
-  can be made good by entering a small panel and giving it the same glaze batch.
-- **Should a checker see a batch's rate?** Here they see any batch, with its cutter, rate and count,
-  so they can add up what a cutter has earned, though not what's been paid. Hiding it would do
-  little, since they make the counts and everyone sees each shape's rate.
 - **Should stocktakes be recorded?** Here one just overwrites the shelf. So if it finds tiles that a
   count missed, and the count is then corrected too, they're added twice.
-- **Should old glaze batches be retired?** Here they and their leftovers are kept for good, and count
-  toward the 10,000. A great many leftovers can slow planning until counts are refused (README.md).
-  Retiring a batch, or a quota, would bound that, but means writing off pieces that were paid for.
-- **Can a payout be undone, or a master removed?** Here neither can. Starting with a new
-  `MASTER_NAME` adds a master, as when a password is lost, but the old account still works.
 
 ## What must always hold
 
@@ -37,6 +18,10 @@ SPEC.md is a short brief. These are the guesses that the owner is likeliest to w
 6. A cutter only gets shapes they're skilled in, and never counts their own work.
 7. Tiles leave a shelf only in a batch, and come back only unused, unless the master takes stock.
 8. A cutter's pay report and payouts are for them and the master alone.
+9. A panel never lets go by itself of a glaze batch that it has pieces from, or that the master
+   chose.
+10. What a cutter has been paid is exactly the sum of their payouts that aren't void.
+11. There's always a master who can sign in.
 
 ## Other rules
 
@@ -55,16 +40,34 @@ Glaze batches and leftovers
   tiles, and then the first by name.
 - Glaze batches are chosen at each count, and when the master changes a shape or a shelf, or enters,
   cancels or reglazes a panel. Claiming a batch doesn't choose any.
+- Each time, once the spare pieces are shared out, the queue is gone through once, from the back. A
+  panel lets go of a glaze batch that tile needs would show as short, if it has no piece of that
+  color reserved or on the way. Expected pieces fall to panels in the queue's order, and whether a
+  glaze batch is short is worked out afresh after each panel that lets go.
+- If any panel lets go, glaze batches are chosen and spare pieces are shared out once more in the
+  same change, for every color that has none.
+- A panel that has pieces from a glaze batch that runs out waits for the master, since moving means
+  paying to cut that color again.
 - The master may choose any glaze batch of the color instead. The panel's pieces of that color then
   become leftovers, as all of a canceled panel's do. Neither is allowed while a setter has it.
+- Naming the glaze batch that a panel already has makes it the master's choice, and moves nothing.
+  On a panel that's with a setter, set or canceled, it changes nothing at all.
+- A glaze batch that a panel got before panels could let go counts as the master's choice.
 - Spare pieces go first to panels that they complete, and then in the queue's order. A panel keeps
   what it has reserved, even if a smaller one comes along.
+- Old glaze batches and their leftovers are kept for good, with no quota, and count toward the
+  10,000. README.md gives the limit that this puts on planning.
+- Accepted pieces can't be written off. A setter's breakage can be made good by entering a small
+  panel and giving it the same glaze batch.
 
 The queue
+- The panel with the fewest missing pieces comes first. There are no due dates, so a steady flow of
+  small panels can keep a large one waiting.
 - A tie between panels goes to the older. A panel that's held up comes after all the others.
 - A panel is held up if it has a color with no glaze batch, or if a glaze batch has run out and its
   last pieces aren't enough. Those are the ones that are spare or expected from uncounted batches,
-  less what nearer panels need that aren't held up themselves.
+  less what nearer panels need that aren't held up themselves. So a panel that keeps a short glaze
+  batch keeps its place until the shelf is empty.
 - A cutter gets the widest gap that they can fill in the first panel that has one, and a tie goes to
   the first in its kit. Pieces that are expected from uncounted batches aren't handed out again.
 - A batch is whole tiles. It's capped by the tiles on the shelf and by the cutter's
@@ -80,4 +83,15 @@ Counts and pay
 - If the master lowers a count, the pieces come out of the leftovers, then the back of the queue, and
   then panels on offer, from the newest. It's refused if they'd have to come from a setter.
 - A count that's lowered after payday can leave a negative amount owed, which later work makes up.
+- The master can void a payout, once. Its amount is owed again, also to a dismissed cutter, and it
+  stays in the cutter's list.
+- A checker sees any batch, with its cutter, rate and count, so they can add up what a cutter has
+  earned, though not what's been paid.
+
+Accounts
 - A dismissed worker can't sign in again, but can still be paid.
+- Starting with a new `MASTER_NAME` adds a master, who may dismiss any that was added earlier, and
+  no other. Masters who were added before masters could be dismissed are equals, whom only a later
+  one can dismiss.
+- A dismissed master's sessions end at once, and they can't sign in again, even if the service is
+  started with their name. What they entered or counted stays.

@@ -1,9 +1,9 @@
 import json
 import tasks
-import server/scenarios
+import server/scenarios { TestClient }
 import ./scenes {
   add_glaze, add_panel, claim_batch, count, cut, glaze_of, hire, hire_cutter, id_of, open_workshop,
-  status_of, with_server,
+  hire_star_cutter, open_small_workshop, restart, status_of, take_stock, with_server,
 }
 
 with scenarios
@@ -142,5 +142,41 @@ test "a correction takes back tiles that weren't really returned, if they're sti
     expect master.put("/batches/{id}/count", `{"good":10}`).text_at("error") == "tiles_in_use"
     expect master.put("/batches/{id}/count", `{"good":10,"unused_tiles":1}`).status() == 200
     expect master.get("/glazes").int_at("items.0.tiles") == 0
+  })
+}
+
+fn green_tiles(master: TestClient) -> Int { master.get("/glazes").int_at("items.0.tiles") }
+
+test "a correction doesn't add tiles that a stocktake has already found" {
+  with_server(() => {
+    master = open_small_workshop(green_tiles: 40)
+    _ = add_panel(master, [("star", "green", 24)])
+    path = "/batches/{cut(hire_star_cutter(master), master, good: 18).text_at("id")}/count"
+    expect green_tiles(master) == 33
+
+    _ = take_stock(master, "green-1", 35)
+    for (unused_tiles, broken) in [(2, 2), (1, 6)] {
+      if each(false, true) { restart() }
+      form = json.object().put("good", 18).put("unused_tiles", unused_tiles).finish()
+      expect master.put(path, form).int_at("count.broken") == broken
+      expect green_tiles(master) == 35
+    }
+  })
+}
+
+test "only a stocktake after the first count keeps a correction off the shelf" {
+  with_server(() => {
+    master = open_small_workshop(green_tiles: 40)
+    _ = add_panel(master, [("star", "green", 24)])
+    id = claim_batch(hire_star_cutter(master)).text_at("id")
+    _ = take_stock(master, "green-1", 30)
+    _ = count(master, id, 18)
+    expect green_tiles(master) == 30
+    _ = master.put("/batches/{id}/count", `{"good":18,"unused_tiles":2}`)
+    expect green_tiles(master) == 32
+
+    _ = take_stock(master, "green-1", 0)
+    expect master.put("/batches/{id}/count", `{"good":18,"unused_tiles":0}`).status() == 200
+    expect green_tiles(master) == 0
   })
 }

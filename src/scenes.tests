@@ -11,6 +11,11 @@ pub fn with_server(scene: fn()) {
   )
 }
 
+pub fn restart() {
+  scenarios.kill()
+  scenarios.start([])
+}
+
 pub fn log_in(name: Str) -> TestClient {
   login = json.object().put("name", name).put("password", "{name} password").finish()
   as_user(name).with_login(anonymous().post("/login", login))
@@ -37,6 +42,10 @@ pub fn add_glaze(master: TestClient, name: Str, color: Str, tiles: Int) -> Reply
   )
 }
 
+pub fn take_stock(master: TestClient, glaze: Str, tiles: Int) -> Reply {
+  master.put("/glazes/{glaze}/tiles", json.object().put("tiles", tiles).finish())
+}
+
 // Takes the shape, color and count of each kind of piece, and returns the panel's id.
 pub fn add_panel(master: TestClient, kit: [(Str, Str, Int)]) -> Text {
   pieces = kit.map(((shape, color, count)) => {
@@ -60,6 +69,19 @@ pub fn open_workshop() -> TestClient {
   _ = put_shape(master, "kite", 10, 20)
   _ = add_glaze(master, "green-1", "green", 100)
   master
+}
+
+// Returns the master of a workshop that has only green-1. A tile gives four stars, at 50 centimes
+// each.
+pub fn open_small_workshop(green_tiles: Int) -> TestClient {
+  master = log_in("master")
+  _ = put_shape(master, "star", 4, 50)
+  _ = add_glaze(master, "green-1", "green", green_tiles)
+  master
+}
+
+pub fn hire_star_cutter(master: TestClient) -> TestClient {
+  hire(master, "amina", `{"skills":["star"]}`)
 }
 
 pub fn hire_cutter(master: TestClient, name: Str, breakage_percent: Int) -> TestClient {

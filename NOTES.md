@@ -2,8 +2,7 @@
 
 ## Open questions
 
-- **Should stocktakes be recorded?** Here one just overwrites the shelf. So if it finds tiles that a
-  count missed, and the count is then corrected too, they're added twice.
+None.
 
 ## What must always hold
 
@@ -17,6 +16,7 @@
 5. A panel's kit has exactly the pieces that its motifs add up to.
 6. A cutter only gets shapes they're skilled in, and never counts their own work.
 7. Tiles leave a shelf only in a batch, and come back only unused, unless the master takes stock.
+   No tile is added twice, by a stocktake and then by a corrected count.
 8. A cutter's pay report and payouts are for them and the master alone.
 9. A panel never lets go by itself of a glaze batch that it has pieces from, or that the master
    chose.
@@ -82,6 +82,9 @@ Counts and pay
 - A count can't be more than the used tiles could give. Whatever isn't good counts as broken.
 - If the master lowers a count, the pieces come out of the leftovers, then the back of the queue, and
   then panels on offer, from the newest. It's refused if they'd have to come from a setter.
+- A correction moves the shelf by the change in unused tiles, and is refused if they're no longer
+  there. But if the master has taken stock of that glaze batch since the batch was first counted, it
+  leaves the shelf alone. Stocktakes from before they were recorded don't count.
 - A count that's lowered after payday can leave a negative amount owed, which later work makes up.
 - The master can void a payout, once. Its amount is owed again, also to a dismissed cutter, and it
   stays in the cutter's list.

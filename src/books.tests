@@ -17,7 +17,17 @@ Items<T: Json> is Json
 data Pieces { shape: Text, color: Text, count: Int }
 data Repeat { motif: Text, count: Int }
 data Design is Json { pieces: List<Pieces> = [], motifs: List<Repeat> = [] }
-data Work { batch: SeenBatch, rate: Int, count: SeenCount? = none }
+
+// The tiles that the master last entered for a glaze batch. Times are numbers of steps.
+data Stock { tiles: Int, taken_at: Int }
+
+data Work {
+  batch: SeenBatch,
+  rate: Int,
+  claimed_at: Int,
+  returned_at: Int = 0,  // when it was first counted, which is when its unused tiles came back
+  count: SeenCount? = none,
+}
 
 type Cutter { client: TestClient, hands: Hands, paid: Int = 0 }
 
@@ -38,8 +48,9 @@ type Books {
   master: TestClient,
   cutters: List<Cutter> = [],
   setter: TestClient,
-  rates: Map<Text, Int> = Map(),    // by shape
-  shelves: Map<Text, Int> = Map(),  // the tiles that each glaze batch should have
+  rates: Map<Text, Int> = Map(),      // by shape
+  shelves: Map<Text, Stock> = Map(),  // by glaze batch
+  now: Int = 0,
   motifs: Map<Text, Design> = Map(),
   panels: Map<Text, Design> = Map(),
   work: List<Work> = [],
@@ -90,15 +101,25 @@ fn Books.set_terms(edit self, shape: Shape, per_tile: Int, rate: Int) {
 fn Books.fire(edit self, color: Color, tiles: Int) {
   name = "{color.name}-{@shelves.size}"
   expect add_glaze(@master, name, color.name, tiles).status() == 201
-  @shelves[name] = tiles
+  @shelves[name] = Stock { tiles, taken_at: @now }
   @model.set_tiles(name, color.name, tiles)
 }
 
 fn Books.stocktake(edit self, glaze: Str, tiles: Int) {
   form = json.object().put("tiles", tiles).finish()
   expect @master.put("/glazes/{glaze}/tiles", form).status() == 200
-  @shelves[glaze] = tiles
+  @shelves[glaze] = Stock { tiles, taken_at: @now }
   @model.set_tiles(glaze, glaze.cut('-').0, tiles)
+}
+
+// What's really on a shelf: the tiles that the master last saw there, less those that have been
+// carried off since, and with those that have been carried back. A correction carries nothing.
+fn Books.tiles_on(self, glaze: Str) -> Int {
+  Stock { tiles, taken_at } = @shelves[glaze]
+  cut = @work.filter(work => work.batch.glaze == glaze)
+  tiles
+    - cut.filter(work => work.claimed_at > taken_at).sum(work => work.batch.tiles)
+    + cut.filter(work => work.returned_at > taken_at).sum(work => work.count?.unused_tiles else 0)
 }
 
 fn Books.design(self, sketch: Sketch) -> Design {
@@ -144,8 +165,7 @@ fn Books.claim_work(edit self, cutter: Int) -> Bool {
   batch = json.decode<SeenBatch>(reply.body)
   expect SeenBatch { ..batch, id: "" } == expected
   expect batch.tiles >= 1 and @cutters[cutter].hands.skills.has(batch.shape)
-  @shelves[batch.glaze] -= batch.tiles
-  @work.push(Work { batch, rate: @rates[batch.shape] })
+  @work.push(Work { batch, rate: @rates[batch.shape], claimed_at: @now })
   true
 }
 
@@ -169,7 +189,7 @@ fn Books.count(edit self, at: Int, losses: Losses) {
   }
 
   expect reply.status() == 200
-  @shelves[batch.glaze] += unused_tiles - (earlier?.unused_tiles else 0)
+  if earlier is none { @work[at].returned_at = @now }
   @work[at].count = count
 }
 
@@ -219,6 +239,7 @@ fn Books.put_down(edit self, id: Str, is_finished: Bool) {
 }
 
 fn Books.run(edit self, step: Step) {
+  @now += 1
   match step {
     :set_terms(shape, per_tile, rate) => @set_terms(shape, per_tile, rate)
     :fire(color, tiles) => @fire(color, tiles)
@@ -251,7 +272,8 @@ fn Books.audit(self) {
   for panel in panels { @audit_panel(panel, leftovers) }
   @audit_pieces(panels, leftovers)
   @audit_pay()
-  expect Map.of(@list<SeenGlaze>("/glazes"), glaze => (glaze.name, glaze.tiles)) == @shelves
+  expect Map.of(@list<SeenGlaze>("/glazes"), glaze => (glaze.name, glaze.tiles))
+    == Map.of(@shelves.keys(), glaze => (glaze, @tiles_on(glaze)))
 }
 
 fn Books.compare_with_model(self) {
@@ -312,7 +334,7 @@ fn Books.audit_pieces(self, panels: [SeenPanel], leftovers: [SeenLeftover]) {
 // Whether a line lacks more than its glaze batch can still give, if these pieces turn up too.
 fn Books.falls_short(self, line: SeenLine, extra: Int) -> Bool {
   glaze = line.glaze else return true
-  @shelves[glaze] == 0 and line.reserved + extra < line.needed
+  @tiles_on(glaze) == 0 and line.reserved + extra < line.needed
 }
 
 // The pieces that would come of a line's uncounted batches if none broke.
@@ -360,6 +382,7 @@ fn Books.work_until_done(edit self) {
   for shape in Shape.all { @set_terms(shape, per_tile: 12, rate: 1) }
   for color in Color.all { @fire(color, 1_000_000) }
   for glaze in @shelves.keys() { @stocktake(glaze, 1_000_000) }
+  @now += 1
   while not @batches(are_counted: false).is_empty() or @claim_work(0) {
     @count(@batches(are_counted: false)[0], Losses { broken: 0, unused_tiles: 0 })
   }
@@ -399,4 +422,10 @@ test "the books and the model agree all through a long day" (seed: sim.Seed) wit
 test "the books and the model agree when a glaze batch runs out" (seed: sim.Seed) with scenarios {
   set_time_limit(5m)
   run_day(days.lean_day(seed))
+}
+
+test "the books and the model agree when counts are corrected around stocktakes" (seed: sim.Seed)
+    with scenarios {
+  set_time_limit(5m)
+  run_day(days.muddled_day(seed))
 }

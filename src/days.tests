@@ -59,6 +59,21 @@ pub fn lean_day(seed: Int) -> List<Step> {
   })
 }
 
+// The checker keeps getting the unused tiles wrong, and the master keeps taking stock.
+pub fn muddled_day(seed: Int) -> List<Step> {
+  var rng = random.new(u64(seed))
+  List.filled_by(20, _ => {
+    losses = Losses { broken: pick(edit rng), unused_tiles: rng.below(3) }
+    match rng.below(10) {
+      0 => Step.claim_work(pick(edit rng))
+      1..=2 => Step.check_work(pick(edit rng), losses)
+      3..=6 => Step.recount(pick(edit rng), losses)
+      7..=8 => Step.stocktake(pick(edit rng), pick(edit rng))
+      else => any_step(edit rng)
+    }
+  })
+}
+
 fn any_step(edit rng: Rng) -> Step {
   match rng.below(100) {
     0..=3 => :set_terms(any_shape(edit rng), few(edit rng), few(edit rng))

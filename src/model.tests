@@ -6,7 +6,7 @@ import ./seen {
 
 pub data Hands { id: Text, skills: List<Text>, starting_breakage: Int, limit: Int }
 
-data Job { batch: SeenBatch, count: SeenCount? = none }
+data Job { batch: SeenBatch, count: SeenCount? = none, is_before_stocktake: Bool = false }
 
 pub type Model {
   per_tile: Map<Text, Int> = Map(),  // by shape
@@ -67,7 +67,7 @@ fn Model.queue(self) -> List<Int> {
 // With no cutter, this is the whole workshop's figure.
 fn Model.breakage(self, shape: Str, cutter: Hands?) -> Int {
   var cut = List<(Int, Int)>()  // pieces tried, and good ones
-  for Job { batch, count } in @jobs {
+  for Job { batch, count, .. } in @jobs {
     if batch.shape != shape or (cutter is some(hands) and batch.cutter != hands.id) { continue }
     found = count else continue
     tried = batch.pieces - batch.pieces / batch.tiles * found.unused_tiles
@@ -152,6 +152,10 @@ pub fn Model.set_yield(edit self, shape: Str, per_tile: Int) {
 // This is for a new glaze batch or a stocktake.
 pub fn Model.set_tiles(edit self, glaze: Str, color: Str, tiles: Int) {
   @glazes[glaze] = SeenGlaze { name: glaze, color, tiles }
+  for edit job in @jobs {
+    if job.batch.glaze == glaze and job.count is not none { job.is_before_stocktake = true }
+  }
+
   @settle()
 }
 
@@ -210,7 +214,10 @@ pub fn Model.count(edit self, position: Int, count: SeenCount) -> Text? {
   var next = copy self
   SeenBatch { glaze, shape, .. } = @jobs[position].batch
   next.jobs[position].count = count
-  next.glazes[glaze].tiles += count.unused_tiles - (@jobs[position].count?.unused_tiles else 0)
+  if not @jobs[position].is_before_stocktake {
+    next.glazes[glaze].tiles += count.unused_tiles - (@jobs[position].count?.unused_tiles else 0)
+  }
+
   if next.tiles_on(glaze) < 0 { return "tiles_in_use" }
 
   for at in next.queue().reversed() + next.with_status("offered").reversed() {

@@ -77,8 +77,10 @@ accepted is only tested.
 - A panel that a setter has can be given back or finished, by them or the master, and nothing else
   about it changes. A set or canceled panel never changes.
 - A shelf loses exactly the tiles that are handed out, and gains those that come back unused. The
-  exception is a change by the master that touches no batch. That only firings and stocktakes do
-  that is only tested. A count is never more than its tiles could give.
+  exception is a change by the master that touches no batch, which is recorded as a stocktake if it
+  alters a shelf. Correcting a batch that was first counted before a stocktake leaves the shelf
+  alone. That only firings and stocktakes use the exception, and that a stocktake which finds the
+  same number is recorded too, is only tested. A count is never more than its tiles could give.
 - A cutter's earnings follow the pieces accepted exactly, at the rate that the shape had when the
   batch was claimed, and no payout is more than what's owed.
 - A cutter claims only shapes they're skilled in, and nobody counts their own batch.

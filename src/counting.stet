@@ -44,7 +44,9 @@ fn apply(edit state: State, id: Str, count: Count) {
   batch = error.found(state.batches.get(id))
   if batch.cutter == count.checker { fail error.forbidden(code: "own_batch") }
   check_fits(batch, count)
-  state.batches.put(id, Batch { ..batch, count })
+  glaze = state.glaze(batch.lot.glaze)
+  stocktakes_before = batch.count?.stocktakes_before else glaze.stocktakes
+  state.batches.put(id, Batch { ..batch, count: Count { ..count, stocktakes_before } })
 
   gain = count.good - batch.accepted()
   var ledger = state.ledger(batch.cutter)
@@ -52,10 +54,12 @@ fn apply(edit state: State, id: Str, count: Count) {
   ledger.earned += count.good * batch.rate - batch.accepted() * batch.rate
   state.ledgers.put(batch.cutter, ledger)
 
-  glaze = state.glaze(batch.lot.glaze)
-  tiles = Size.of(glaze.tiles + count.unused_tiles - (batch.count?.unused_tiles else 0))
-    else fail error.conflict("Those tiles are no longer on the shelf.", code: "tiles_in_use")
-  state.glazes.put(batch.lot.glaze, Glaze { ..glaze, tiles })
+  // A stocktake since the first count has already found whatever tiles came back.
+  if glaze.stocktakes == stocktakes_before {
+    tiles = Size.of(glaze.tiles + count.unused_tiles - (batch.count?.unused_tiles else 0))
+      else fail error.conflict("Those tiles are no longer on the shelf.", code: "tiles_in_use")
+    state.glazes.put(batch.lot.glaze, Glaze { ..glaze, tiles })
+  }
 
   if gain < 0 { free_up(edit state, batch.lot, -gain) }
   left = Size.of((state.leftovers.get(batch.lot) else 0) + gain)

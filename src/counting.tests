@@ -136,9 +136,11 @@ test "a correction takes back tiles that weren't really returned, if they're sti
   with_server(() => {
     master = open_workshop()
     _ = add_panel(master, [("star", "green", 30)])
-    id = claim_batch(hire_cutter(master, "amina", 0)).text_at("id")
+    _ = take_stock(master, "green-1", 4)
+    amina = hire_cutter(master, "amina", 0)
+    id = claim_batch(amina).text_at("id")
     _ = count(master, id, 10, unused_tiles: 2)
-    _ = master.put("/glazes/green-1/tiles", `{"tiles":1}`)
+    expect claim_batch(amina).int_at("tiles") == 2 and green_tiles(master) == 1
     expect master.put("/batches/{id}/count", `{"good":10}`).text_at("error") == "tiles_in_use"
     expect master.put("/batches/{id}/count", `{"good":10,"unused_tiles":1}`).status() == 200
     expect master.get("/glazes").int_at("items.0.tiles") == 0

@@ -72,7 +72,8 @@ data Stocktake is Json { tiles: Tiles }
 
 fn set_tiles(master: Staff<Text>, request: Request, name: Name, found: Stocktake) -> Response {
   database.write(request, master, (state, _) => {
-    glaze = Glaze { ..error.found(state.glazes.get(name)), tiles: found.tiles }
+    earlier = error.found(state.glazes.get(name))
+    glaze = Glaze { ..earlier, tiles: found.tiles, stocktakes: earlier.stocktakes + 1 }
     state.glazes.put(name, glaze)
     planning.settle(edit state)
     http.json_of(200, view(name, glaze))

@@ -134,20 +134,46 @@ fn add_reserved(edit totals: Map<Lot, Int>, panel: Panel, sign: Int) {
   }
 }
 
+inline fn touches_no_batch(before: State, after: State) -> Bool {
+  after.batches.all_changes(before.batches, (_, _, _) => false)
+}
+
+// A batch's unused tiles, unless a stocktake has taken their place.
+inline fn returned_since_stocktake(state: State, batch: Batch) -> Int {
+  count = batch.count else return 0
+  is_current = state.glazes.get(batch.lot.glaze)?.stocktakes == count.stocktakes_before
+  if is_current { count.unused_tiles } else { 0 }
+}
+
 // Each shelf loses the tiles that are handed out, and gains those that come back unused. Otherwise
 // it changes only by a firing or a stocktake, which is a change of the master's that has no batch.
 pub inline fn tiles_add_up(before: State, after: State, role: Int) -> Bool {
-  is_stocktake =
-    role >= master_role and after.batches.all_changes(before.batches, (_, _, _) => false)
+  is_stocktake = role >= master_role and touches_no_batch(before, after)
   is_stocktake
     or after.batches.totals_match(
       before.batches,
       key: batch => batch.lot.glaze,
-      amount: batch => (batch.count?.unused_tiles else 0) - batch.tiles,
+      amount: batch => returned_since_stocktake(before, batch) - batch.tiles,
       totals: after.glazes,
       totals_before: before.glazes,
       total: glaze => glaze.tiles,
     )
+}
+
+// A glaze batch counts its stocktakes, and a batch keeps that number as it was at its first count.
+pub inline fn stocktakes_are_recorded(before: State, after: State) -> Bool {
+  added = if touches_no_batch(before, after) { 1 } else { 0 }
+  after.glazes.all_changes(before.glazes, (_, was, now) => {
+    earlier = was else return true
+    now?.stocktakes == earlier.stocktakes + added
+  })
+    and after.batches.all_changes(before.batches, (_, was, now) => {
+      batch = now else return true
+      count = batch.count else return true
+      at_first_count =
+        was?.count?.stocktakes_before else before.glazes.get(batch.lot.glaze)?.stocktakes
+      at_first_count == count.stocktakes_before
+    })
 }
 
 pub inline fn counts_fit_tiles(before: State, after: State) -> Bool {

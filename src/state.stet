@@ -39,7 +39,7 @@ pub Design is Json
 pub data Motif { design: Design, kit: Kit }
 
 // A glaze batch. `tiles` are those on the shelf, and not those that are out with cutters.
-pub data Glaze { color: Name, tiles: Size }
+pub data Glaze { color: Name, tiles: Size, stocktakes: Size = 0 }
 
 pub data GlazeIndexes { color: store.Index<Text> }
 
@@ -54,7 +54,14 @@ pub PanelIndexes is store.Indexes<Text, Panel> {
 }
 
 // What a checker found. `unused_tiles` came back whole.
-pub data Count { checker: Text, good: Size, unused_tiles: Size, counted_at: Moment }
+pub data Count {
+  checker: Text,
+  good: Size,
+  unused_tiles: Size,
+  counted_at: Moment,
+  // The glaze batch's `stocktakes` at the first count. Times could tie, or be set back.
+  stocktakes_before: Size = 0,
+}
 
 // Tiles that were handed to a cutter. It keeps the terms that it was claimed on.
 pub data Batch {
@@ -230,6 +237,12 @@ pub State is saved_state.Stored {
     stocked =
       tx.keeps_rule("every tile is accounted for", rules.tiles_add_up(before, after, tx.role))
     proved require stocked
+
+    dated = tx.keeps_rule(
+      "it's known which stocktakes came after a count",
+      rules.stocktakes_are_recorded(before, after),
+    )
+    proved require dated
 
     possible =
       tx.keeps_rule("a count fits the tiles that were used", rules.counts_fit_tiles(before, after))

@@ -131,8 +131,8 @@ test "a panel has a design, and isn't replaced by one with other needs" {
   }
 }
 
-fn stock(edit state: State, glaze: Str, tiles: Size) {
-  state.glazes.put(glaze, Glaze { color: "green", tiles })
+fn stock(edit state: State, glaze: Str, tiles: Size, stocktakes: Size = 0) {
+  state.glazes.put(glaze, Glaze { color: "green", tiles, stocktakes })
 }
 
 fn hand_out(edit state: State, batch: Batch) {
@@ -177,7 +177,51 @@ test "unused tiles go back on the shelf, even when the master counts" {
 
 test "only the master fires tiles or takes stock" {
   (user_id, glaze) = (each("master", "laila"), each("green-1", "green-3"))
-  expect is_allowed(user_id, state => stock(edit state, glaze, 9)) == (user_id == "master")
+  expect is_allowed(user_id, state => stock(edit state, glaze, 9, stocktakes: 1))
+    == (user_id == "master")
+}
+
+test "a stocktake is recorded, and nothing else passes for one" {
+  expect not is_allowed("master", state => stock(edit state, "green-1", 9, stocktakes: each(0, 2)))
+  expect not is_allowed("amina", state => {
+    hand_out(edit state, batch_of("amina"))
+    stock(edit state, "green-1", 4, stocktakes: 1)
+  })
+}
+
+fn count_none_good(edit state: State, unused_tiles: Size, stocktakes_before: Size) {
+  count = Count {
+    checker: "master",
+    good: 0,
+    unused_tiles,
+    counted_at: Moment.epoch(),
+    stocktakes_before,
+  }
+
+  state.batches.put("first", Batch { ..batch_of("amina"), count })
+}
+
+test "a correction moves the shelf only if there's been no stocktake since the first count" {
+  (stocktakes, recorded, tiles) = (each(1, 2), each(0, 1, 2), each(5, 6))
+  var before = sample()
+  count_none_good(edit before, unused_tiles: 0, stocktakes_before: 1)
+  stock(edit before, "green-1", 5, stocktakes)
+  was_allowed = is_allowed_from(before, "master", state => {
+    count_none_good(edit state, unused_tiles: 1, stocktakes_before: recorded)
+    stock(edit state, "green-1", tiles, stocktakes)
+  })
+
+  expect was_allowed == (recorded == 1 and tiles == if stocktakes == 1 { 6 } else { 5 })
+}
+
+test "a first count can't pass for one that came before a stocktake" {
+  var before = sample()
+  stock(edit before, "green-1", 5, stocktakes: 1)
+  expect not is_allowed_from(
+    before,
+    "master",
+    state => count_none_good(edit state, unused_tiles: 1, stocktakes_before: 0),
+  )
 }
 
 test "a count is no more than the tiles could give" {

@@ -56,6 +56,7 @@ call $master POST /workers/$id/payouts '{"amount_centimes":1300}'
 | | `PUT /batches/:id/count` | Replaces the whole count, so send any `unused_tiles` again |
 | | `GET /tile-needs`, `GET /pay` | |
 | | `POST /workers/:id/payouts` | `amount_centimes` |
+| | `POST /payouts/:id/void` | Its amount is owed again. It stays listed, with `voided_at` no longer null |
 | | `GET /workers`, `POST /workers` | `name`, `password`, `trades` |
 | | `PUT /workers/:id/trades`, `/workers/:id/password`, `POST /workers/:id/dismiss` | |
 
@@ -83,6 +84,8 @@ accepted is only tested.
   same number is recorded too, is only tested. A count is never more than its tiles could give.
 - A cutter's earnings follow the pieces accepted exactly, at the rate that the shape had when the
   batch was claimed, and no payout is more than what's owed.
+- What a cutter has been paid follows their payouts that aren't void, exactly. A payout is never
+  removed, and changes only by being voided, once, by the master.
 - A cutter claims only shapes they're skilled in, and nobody counts their own batch.
 
 **Proved of the code that decides.** That the handlers pass it the right values, and send what it

@@ -8,6 +8,7 @@ import ./days { Color, Losses, Shape, Sketch, Step }
 import ./model { Hands, Model }
 import ./seen {
   SeenBatch, SeenCount, SeenGlaze, SeenLeftover, SeenLine, SeenNeeds, SeenPanel, SeenPay,
+  SeenPayout,
 }
 import ./scenes { add_glaze, claim_batch, hire, id_of, log_in, put_shape, with_server }
 
@@ -29,7 +30,9 @@ data Work {
   count: SeenCount? = none,
 }
 
-type Cutter { client: TestClient, hands: Hands, paid: Int = 0 }
+data Payout { id: Text, cutter: Text, amount: Int, is_void: Bool = false }
+
+type Cutter { client: TestClient, hands: Hands }
 
 fn Cutter.new(master: TestClient, name: Str, skills: [Shape], breakage: Int, limit: Int) -> Cutter {
   names: List<Text> = skills.map(shape => Text(shape.name))
@@ -54,6 +57,7 @@ type Books {
   motifs: Map<Text, Design> = Map(),
   panels: Map<Text, Design> = Map(),
   work: List<Work> = [],
+  payouts: List<Payout> = [],
   taken: Map<Text, SeenPanel> = Map(),  // panels as their setter should still have them
   model: Model = Model(),
 }
@@ -201,13 +205,26 @@ fn Books.earned(self, cutter: Cutter) -> Int {
 
 fn Work.accepted(self) -> Int { @count?.good else 0 }
 
+fn Books.owed(self, cutter: Cutter) -> Int {
+  standing = @payouts.filter(payout => payout.cutter == cutter.hands.id and not payout.is_void)
+  @earned(cutter) - standing.sum(payout => payout.amount)
+}
+
 fn Books.pay_out(edit self, at: Int, quarters: Int) {
-  owed = @earned(@cutters[at]) - @cutters[at].paid
+  owed = @owed(@cutters[at])
   amount = max(owed * quarters / 4, 1)
   form = json.object().put("amount_centimes", amount).finish()
   reply = @master.post("/workers/{@cutters[at].hands.id}/payouts", form)
   expect reply.status() == if amount <= owed { 201 } else { 409 }
-  if amount <= owed { @cutters[at].paid += amount }
+  if amount <= owed {
+    @payouts.push(Payout { id: reply.text_at("id"), cutter: @cutters[at].hands.id, amount })
+  }
+}
+
+fn Books.void_payout(edit self, at: Int) {
+  reply = @master.post("/payouts/{@payouts[at].id}/void", "")
+  expect reply.status() == if @payouts[at].is_void { 409 } else { 200 }
+  @payouts[at].is_void = true
 }
 
 fn Books.cancel(edit self, id: Str) {
@@ -254,6 +271,7 @@ fn Books.run(edit self, step: Step) {
       @count(nth(@batches(are_counted: true), batch), losses)
     }
     :pay_out(cutter, quarters) => @pay_out(cutter % @cutters.size, quarters)
+    :void_payout(payout) => if not @payouts.is_empty() { @void_payout(payout % @payouts.size) }
     :cancel(panel) => @cancel(nth(@panels.keys(), panel))
     :reglaze(panel, glaze) => @reglaze(nth(@panels.keys(), panel), nth(@shelves.keys(), glaze))
     :take_panel(panel) => @take_panel(@panel_id(panel, "offered"))
@@ -373,7 +391,16 @@ fn Books.audit_pay(self) {
     expect rows.sum(row => row.pieces_accepted)
       == @work.filter(work => work.batch.cutter == cutter.hands.id).sum(work => work.accepted())
     expect rows.sum(row => row.earned_centimes) == @earned(cutter)
-    expect rows.sum(row => row.owed_centimes) == @earned(cutter) - cutter.paid
+    expect rows.sum(row => row.owed_centimes) == @owed(cutter)
+
+    listed = @list<SeenPayout>("/workers/{cutter.hands.id}/payouts").map(row => Payout {
+      id: row.id,
+      cutter: cutter.hands.id,
+      amount: row.amount_centimes,
+      is_void: row.voided_at is not none,
+    })
+
+    expect listed.reversed() == @payouts.filter(payout => payout.cutter == cutter.hands.id)
   }
 }
 

@@ -26,6 +26,7 @@ pub type Step =
   | check_work(batch: Pick, Losses)
   | recount(batch: Pick, Losses)
   | pay_out(cutter: Pick, quarters_of_owed: Pick)
+  | void_payout(payout: Pick)
   | cancel(panel: Pick)
   | reglaze(panel: Pick, glaze: Pick)
   | take_panel(panel: Pick)
@@ -75,7 +76,7 @@ pub fn muddled_day(seed: Int) -> List<Step> {
 }
 
 fn any_step(edit rng: Rng) -> Step {
-  match rng.below(100) {
+  match rng.below(102) {
     0..=3 => :set_terms(any_shape(edit rng), few(edit rng), few(edit rng))
     4..=11 => :fire(any_color(edit rng), few(edit rng))
     12..=16 => :stocktake(pick(edit rng), seldom(edit rng))
@@ -90,6 +91,7 @@ fn any_step(edit rng: Rng) -> Step {
     87..=93 => :take_panel(pick(edit rng))
     94..=95 => :give_back(pick(edit rng))
     96..=98 => :finish(pick(edit rng))
+    99..=100 => :void_payout(pick(edit rng))
     else => :crash
   }
 }

@@ -26,7 +26,11 @@ fn set_up_crew(name: Str) -> Customer {
   for worker in [cutter, leaver] { _ = cut(worker, checker, good: 2) }
   batch = cut(cutter, checker, good: 1).text_at("id")
   _ = master.put("/batches/{batch}/count", `{"good":2}`)
-  _ = master.post("/workers/{id_of(cutter)}/payouts", `{"amount_centimes":50}`)
+  payouts = List.filled_by(2, _ => {
+    master.post("/workers/{id_of(cutter)}/payouts", `{"amount_centimes":50}`).text_at("id")
+  })
+
+  _ = master.post("/payouts/{payouts[0]}/void", "")
   for action in ["take", "give-back", "take", "finish"] {
     _ = setter.post("/panels/{panels[0]}/{action}", "")
   }

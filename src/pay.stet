@@ -12,6 +12,7 @@ pub fn add_routes(edit router: http.Router<Text>) {
   router.read("GET /workers/:id/pay", show)
   router.read("GET /workers/:id/payouts", list_payouts)
   router.write("POST /workers/:id/payouts", pay_out)
+  router.write("POST /payouts/:id/void", void_payout)
 }
 
 // This doesn't call `permit_record`, or a mistake there would change the claims along with the
@@ -67,10 +68,16 @@ fn report(state: State, caller: SignedIn<Text>, id: Str) -> PayView {
   view(state, id)
 }
 
-data PayoutView is Json { id: Text, amount_centimes: Int, paid_at: Moment }
+data PayoutView { id: Text, amount_centimes: Int, paid_at: Moment, voided_at: Moment? }
+PayoutView is Json { writes_null = true }
 
 fn payout_view(id: Str, payout: Payout) -> PayoutView {
-  PayoutView { id, amount_centimes: payout.amount, paid_at: payout.paid_at }
+  PayoutView {
+    id,
+    amount_centimes: payout.amount,
+    paid_at: payout.paid_at,
+    voided_at: payout.voided_at,
+  }
 }
 
 fn list_payouts(
@@ -88,6 +95,7 @@ fn payouts_of(state: State, caller: SignedIn<Text>, id: Str, paging: Paging) -> 
       state.payouts.row(item.id) is some(payout)
         and payout.cutter == id
         and item.amount_centimes == payout.amount
+        and item.voided_at == payout.voided_at
     }
   }
 
@@ -113,6 +121,23 @@ fn pay_out(master: Staff<Text>, request: Request, id: Str, new: NewPayout) -> Re
     payout = Payout { cutter: id, amount: new.amount_centimes, paid_at: tx.now }
     state.payouts.insert(payout_id, payout)
     http.json_of(201, payout_view(payout_id, payout))
+  })
+}
+
+fn void_payout(master: Staff<Text>, request: Request, id: Str) -> Response {
+  database.write(request, master, (state, tx) => {
+    var payout = error.found(state.payouts.get(id))
+    if payout.voided_at is not none {
+      fail error.conflict("That payout is already void.", code: "already_void")
+    }
+
+    payout.voided_at = tx.now
+    state.payouts.put(id, payout)
+
+    var ledger = state.ledger(payout.cutter)
+    ledger.paid -= payout.amount
+    state.ledgers.put(payout.cutter, ledger)
+    http.json_of(200, payout_view(id, payout))
   })
 }
 

@@ -1,9 +1,10 @@
+import json
 import tasks
 import server/scenarios { anonymous, Reply, TestClient }
 import server/two_worlds
 import ./scenes {
   add_panel, claim_batch, count, cut, hire, hire_cutter, id_of, open_workshop, put_shape,
-  with_server,
+  hire_star_cutter, open_small_workshop, restart, with_server,
 }
 
 with scenarios
@@ -61,6 +62,58 @@ test "whatever fails, a count that's sent again is paid for and reserved once" {
     expect count(checker, batch, 4).status() == 200
     expect master.get("/pay").int_at("items.0.earned_centimes") == 200
     expect master.get("/panels/{panel}").int_at("missing") == 6
+  })
+}
+
+fn pay(master: TestClient, cutter_id: Str, amount: Int) -> Reply {
+  master.post("/workers/{cutter_id}/payouts", json.object().put("amount_centimes", amount).finish())
+}
+
+test "a mistyped payout is voided, and its amount is owed again" {
+  with_server(() => {
+    master = open_small_workshop(green_tiles: 40)
+    _ = add_panel(master, [("star", "green", 24)])
+    amina = hire_star_cutter(master)
+    _ = cut(amina, master, good: 18)
+    id = id_of(amina)
+    mistyped = pay(master, id, 900)
+    expect mistyped.json_at("voided_at") == "null"
+
+    path = "/payouts/{mistyped.text_at("id")}/void"
+    expect amina.post(path, "").status() == 403
+    scenarios.wait(1h)
+    voided = master.post(path, "")
+    expect voided.status() == 200 and voided.int_at("amount_centimes") == 900
+    expect voided.text_at("paid_at") == mistyped.text_at("paid_at")
+    expect voided.text_at("voided_at").starts_with("2027-03-01T10:00")
+
+    restart()
+    report = amina.get("/workers/{id}/pay")
+    expect ["earned", "paid", "owed"].map(it => report.int_at("{it}_centimes")) == [900, 0, 900]
+    again = master.post(path, "")
+    expect again.status() == 409 and again.text_at("error") == "already_void"
+    expect master.post("/payouts/{id}/void", "").status() == 404
+
+    meant = pay(master, id, 90)
+    expect amina.get("/workers/{id}/pay").int_at("owed_centimes") == 810
+    expect amina.get("/workers/{id}/payouts").json_at("items") == "[{meant.body},{voided.body}]"
+  })
+}
+
+test "when two voids race, an overpaid and dismissed cutter's payout comes off once" {
+  with_server(() => {
+    master = open_workshop()
+    _ = add_panel(master, [("star", "green", 10)])
+    amina = hire_cutter(master, "amina", 0)
+    (id, batch) = (id_of(amina), cut(amina, master, good: 10).text_at("id"))
+    _ = pay(master, id, 400)
+    path = "/payouts/{pay(master, id, 100).text_at("id")}/void"
+    _ = master.put("/batches/{batch}/count", `{"good":2}`)
+    _ = master.post("/workers/{id}/dismiss", "")
+
+    statuses = simulate(only: [], () => tasks.map_index(2, _ => master.post(path, "").status()))
+    expect statuses.sorted() == [200, 409]
+    expect master.get("/workers/{id}/pay").int_at("owed_centimes") == -300
   })
 }
 

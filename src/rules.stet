@@ -3,7 +3,7 @@ import ./access { master_role }
 import ./kits { Kind }
 import ./motifs
 import ./panel { Lot, Panel }
-import ./state { Batch, Design, State }
+import ./state { Batch, Design, Payout, State }
 
 pub inline fn catalog_stays(before: State, after: State) -> Bool {
   after.shapes.all_changes(before.shapes, (_, _, shape) => shape is not none)
@@ -239,21 +239,31 @@ pub inline fn earnings_add_up(before: State, after: State) -> Bool {
   )
 }
 
-pub inline fn payouts_add_up(before: State, after: State) -> Bool {
-  after.payouts.all_old_rows(before.payouts, _ => false)
-    and after.payouts.totals_match(
-      before.payouts,
-      key: payout => payout.cutter,
-      amount: payout => payout.amount,
-      totals: after.ledgers,
-      totals_before: before.ledgers,
-      total: ledger => ledger.paid,
-    )
+pub inline fn payouts_stay(before: State, after: State, role: Int) -> Bool {
+  after.payouts.all_changes(before.payouts, (_, was, now) => {
+    entered = was else return true
+    role >= master_role and now is some(payout) and entered == Payout { ..payout, voided_at: none }
+  })
 }
 
-// A corrected count may lower what was earned after it's been paid, so only a payout is limited.
+pub inline fn payouts_add_up(before: State, after: State) -> Bool {
+  after.payouts.totals_match(
+    before.payouts,
+    key: payout => payout.cutter,
+    amount: payout => if payout.voided_at is none { payout.amount } else { 0 },
+    totals: after.ledgers,
+    totals_before: before.ledgers,
+    total: ledger => ledger.paid,
+  )
+}
+
+// A corrected count may lower what was earned after it's been paid, and a void may only undo part
+// of that, so only a new payout is limited.
 pub inline fn payouts_were_owed(before: State, after: State) -> Bool {
-  after.ledgers.all_changes(before.ledgers, (_, was, now) => {
-    now is some(ledger) and (ledger.paid == (was?.paid else 0) or ledger.paid <= ledger.earned)
-  })
+  after.ledgers.all_changes(before.ledgers, (_, _, ledger) => ledger is not none)
+    and after.payouts.all_changes(before.payouts, (_, was, now) => match (was, now) {
+      (none, some(payout)) =>
+        after.ledgers.get(payout.cutter) is some(ledger) and ledger.paid <= ledger.earned
+      else => true
+    })
 }

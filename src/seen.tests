@@ -25,6 +25,8 @@ pub data SeenPay is Json {
   owed_centimes: Int,
 }
 
+pub data SeenPayout is Json { id: Text, amount_centimes: Int, voided_at: Moment? }
+
 pub data SeenNeed {
   glaze: Text,
   tiles: Int,

@@ -110,7 +110,7 @@ pub data Ledger { pieces: Int = 0, earned: Int = 0, paid: Int = 0 }
 
 pub type Amount = Int where it >= 1
 
-pub data Payout { cutter: Text, amount: Amount, paid_at: Moment }
+pub data Payout { cutter: Text, amount: Amount, paid_at: Moment, voided_at: Moment? = none }
 pub data PayoutIndexes { cutter: store.Index<Text> }
 
 pub PayoutIndexes is store.Indexes<Text, Payout> {
@@ -277,8 +277,17 @@ pub State is saved_state.Stored {
       tx.keeps_rule("each accepted piece earns its rate", rules.earnings_add_up(before, after))
     proved require earned
 
-    recorded = tx.keeps_rule("each payout stays on the ledger", rules.payouts_add_up(before, after))
+    recorded = tx.keeps_rule(
+      "a payout stays as it is, unless the master voids it",
+      rules.payouts_stay(before, after, tx.role),
+    )
     proved require recorded
+
+    paid = tx.keeps_rule(
+      "what's been paid is the sum of the payouts that aren't void",
+      rules.payouts_add_up(before, after),
+    )
+    proved require paid
 
     owed =
       tx.keeps_rule("no payout is more than what's owed", rules.payouts_were_owed(before, after))

@@ -343,3 +343,36 @@ test "a payout is recorded in full, and is never more than what's owed" {
   expect not is_allowed_from(before, "master", state => pay_amina(edit state, 351, 351))
   expect not is_allowed_from(before, "master", state => pay_amina(edit state, 350, 0))
 }
+
+fn rewrite_payout(edit state: State, amount: Amount, is_void: Bool, recorded: Int) {
+  voided_at: Moment? = if is_void { Moment.epoch() } else { none }
+  state.payouts.put("payday", Payout {
+    cutter: "amina",
+    amount,
+    paid_at: Moment.epoch(),
+    voided_at,
+  })
+
+  state.ledgers.put("amina", Ledger { ..state.ledger("amina"), paid: recorded })
+}
+
+test "only the master voids a payout, which keeps its amount and comes off the ledger in full" {
+  var before = sample()
+  accept(edit before, "laila", 7)
+  pay_amina(edit before, 350, 350)
+  (user_id, amount, recorded) = (each("master", "amina"), each(350, 35), each(0, 35, 350))
+  expect is_allowed_from(
+    before,
+    user_id,
+    state => rewrite_payout(edit state, amount, true, recorded),
+  ) == (user_id == "master" and amount == 350 and recorded == 0)
+  expect not is_allowed_from(before, "master", state => rewrite_payout(edit state, 35, false, 35))
+}
+
+test "a void payout stays void, and stays on the books" {
+  var before = sample()
+  accept(edit before, "laila", 7)
+  rewrite_payout(edit before, 350, true, 0)
+  expect not is_allowed_from(before, "master", state => rewrite_payout(edit state, 350, false, 350))
+  expect not is_allowed_from(before, "master", state => state.payouts.remove("payday"))
+}

@@ -95,6 +95,7 @@ Accounts
 - A dismissed worker can't sign in again, but can still be paid.
 - Starting with a new `MASTER_NAME` adds a master, who may dismiss any that was added earlier, and
   no other. Masters who were added before masters could be dismissed are equals, whom only a later
-  one can dismiss.
+  one can dismiss. The `role` in a login's reply is 1 for those or the first, and one more for each
+  later master.
 - A dismissed master's sessions end at once, and they can't sign in again, even if the service is
   started with their name. What they entered or counted stays.

@@ -11,7 +11,8 @@ as leftovers for later ones. Setters are offered a panel once its whole kit exis
     MASTER_NAME=master MASTER_PASSWORD='a long password' tmp/main
 
 It listens on 127.0.0.1:8080 (`HOST`, `PORT`) and keeps its data in data/ (`DATA`). The master's
-account is made at the first start. This takes a panel from its design to payday:
+account is made at the first start. Starting with a new `MASTER_NAME` adds another master, who can
+dismiss the earlier ones. This takes a panel from its design to payday:
 
 ```sh
 call() { curl -s -X "$2" "127.0.0.1:8080$3" -H "Authorization: Bearer $1" ${4:+--json "$4"}; echo; }
@@ -59,6 +60,7 @@ call $master POST /workers/$id/payouts '{"amount_centimes":1300}'
 | | `POST /payouts/:id/void` | Its amount is owed again. It stays listed, with `voided_at` no longer null |
 | | `GET /workers`, `POST /workers` | `name`, `password`, `trades` |
 | | `PUT /workers/:id/trades`, `/workers/:id/password`, `POST /workers/:id/dismiss` | |
+| | `POST /masters/:name/dismiss` | Shuts out a master who was added before the caller |
 
 `trades` has `skills` (a list of shapes), `starting_breakage_percent` (10), `max_batch_pieces` (200),
 `is_checker` and `is_setter`, and one that's left out gets its default. A list has `items` and
@@ -108,6 +110,8 @@ returns, is only tested.
 - That no other route gives pay away. Other workers get the same replies whether or not a cutter
   has been paid, and other cutters and setters do whatever rate the cutter earned at. A checker sees
   each batch's rate and count, so they can add up earnings. Timing isn't compared.
+- That there's always a master who can sign in. The accounts library checks at each dismissal that
+  the caller came later, and random starts and dismissals try it.
 - Who may use each route, races, crashes and retries.
 - Speed. test/full_workshop.stet runs the built server at its limits, and test/nearly_covered.stet
   with 10,000 glaze batches that each fall a tile short of a panel. Leftovers have no limit, and a

@@ -5,6 +5,7 @@ import server/saved_state { Tx }
 import ./panel { Panel }
 import ./state { Batch, State, Trades }
 
+// A master has this role or a higher one (see masters.stet).
 pub const master_role = 1
 
 // The master has no trades of their own.

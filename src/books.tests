@@ -10,7 +10,7 @@ import ./seen {
   SeenBatch, SeenCount, SeenGlaze, SeenLeftover, SeenLine, SeenNeeds, SeenPanel, SeenPay,
   SeenPayout,
 }
-import ./scenes { add_glaze, claim_batch, hire, id_of, log_in, put_shape, with_server }
+import ./scenes { add_glaze, add_master, claim_batch, hire, id_of, log_in, put_shape, with_server }
 
 data Items<T> { items: List<T> }
 Items<T: Json> is Json
@@ -277,6 +277,11 @@ fn Books.run(edit self, step: Step) {
     :take_panel(panel) => @take_panel(@panel_id(panel, "offered"))
     :give_back(panel) => @put_down(@panel_id(panel, "setting"), is_finished: false)
     :finish(panel) => @put_down(@panel_id(panel, "setting"), is_finished: true)
+    :replace_master => {
+      successor = add_master("master-{@now}")
+      expect successor.post("/masters/{@master.name}/dismiss", "").status() == 204
+      @master = successor
+    }
     :crash => {
       kill()
       start([])

@@ -32,6 +32,7 @@ pub type Step =
   | take_panel(panel: Pick)
   | give_back(panel: Pick)
   | finish(panel: Pick)
+  | replace_master
   | crash
 
 // A generated list seldom gets as far as a finished panel, so these are mostly cutting and
@@ -76,7 +77,7 @@ pub fn muddled_day(seed: Int) -> List<Step> {
 }
 
 fn any_step(edit rng: Rng) -> Step {
-  match rng.below(102) {
+  match rng.below(103) {
     0..=3 => :set_terms(any_shape(edit rng), few(edit rng), few(edit rng))
     4..=11 => :fire(any_color(edit rng), few(edit rng))
     12..=16 => :stocktake(pick(edit rng), seldom(edit rng))
@@ -92,6 +93,7 @@ fn any_step(edit rng: Rng) -> Step {
     94..=95 => :give_back(pick(edit rng))
     96..=98 => :finish(pick(edit rng))
     99..=100 => :void_payout(pick(edit rng))
+    101 => :replace_master
     else => :crash
   }
 }

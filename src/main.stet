@@ -13,6 +13,7 @@ import ./access { master_role }
 import ./accounts
 import ./batches
 import ./glazes
+import ./masters
 import ./motifs
 import ./panels
 import ./pay
@@ -23,6 +24,7 @@ import ./workers
 
 fn add_routes(edit router: http.Router<Text>) {
   accounts.add_routes(edit router)
+  masters.add_routes(edit router)
   workers.add_routes(edit router)
   pay.add_routes(edit router)
   router.health("/healthz", () => true)
@@ -56,7 +58,7 @@ pub fn main() {
   // Check the settings first, since opening the data may upgrade it, and that can't be undone.
   http_config.validate(host)
   with saved_state.Store = database.open() {
-    members.add_admin_from_env("MASTER_NAME", "MASTER_PASSWORD", database, role: master_role)
+    masters.add_from_settings()
     cores.each(config.core_count(port), _ => {
       http.serve(
         host,

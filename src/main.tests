@@ -3,7 +3,16 @@ import server/access_test { Customer }
 import server/request_search
 import server/scenarios
 import ./scenes {
-  add_glaze, add_panel, claim_batch, cut, hire, hire_cutter, id_of, log_in, put_shape, with_server,
+  add_glaze, add_panel, claim_batch, cut, hire, hire_cutter, id_of, log_in, put_shape, start_with,
+}
+
+// The master has a forerunner for each crew's set-up to dismiss.
+fn with_earlier_masters(scene: fn()) {
+  scenarios.run(main, autostart: false, () => {
+    for name in access_test.names { start_with("{name}-founder") }
+    start_with("master")
+    scene()
+  })
 }
 
 // Takes a panel from its design to its setter, with small numbers so that limits are in reach.
@@ -40,6 +49,7 @@ fn set_up_crew(name: Str) -> Customer {
   _ = add_panel(master, [("star", name, 1), ("kite", name, 2)])
   _ = claim_batch(cutter)
   _ = master.post("/workers/{id_of(leaver)}/dismiss", "")
+  _ = master.post("/masters/{name}-founder/dismiss", "")
 
   Customer {
     people: [master, cutter, checker, setter],
@@ -59,10 +69,10 @@ fn set_up_crew(name: Str) -> Customer {
 
 test "each route refuses strangers and the wrong trades" with scenarios {
   set_time_limit(5m)
-  access_test.run(with_server, set_up_crew, [:shared("/*")])
+  access_test.run(with_earlier_masters, set_up_crew, [:shared("/*")])
 }
 
 test "no sequence of requests breaks a rule" (seed: request_search.Seed) with scenarios {
   set_time_limit(5m)
-  request_search.run(with_server, seed, set_up_crew)
+  request_search.run(with_earlier_masters, seed, set_up_crew)
 }

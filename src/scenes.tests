@@ -21,6 +21,15 @@ pub fn log_in(name: Str) -> TestClient {
   as_user(name).with_login(anonymous().post("/login", login))
 }
 
+pub fn start_with(name: Str) {
+  scenarios.start(["MASTER_NAME={name}", "MASTER_PASSWORD={name} password"])
+}
+
+pub fn add_master(name: Str) -> TestClient {
+  start_with(name)
+  log_in(name)
+}
+
 pub fn put_shape(master: TestClient, name: Str, pieces_per_tile: Int, rate: Int) -> Reply {
   form = json.object().put("pieces_per_tile", pieces_per_tile).put("rate_centimes", rate)
   master.put("/shapes/{name}", form.finish())

@@ -53,7 +53,7 @@ call $master POST /workers/$id/payouts '{"amount_centimes":1300}'
 | Master | `PUT /shapes/:name` | `pieces_per_tile`, `rate_centimes` |
 | | `POST /glazes`, `PUT /glazes/:name/tiles` | `name`, `color`, `tiles`, or just `tiles` for a stocktake |
 | | `POST /motifs`, `POST /panels` | `name` or `title`, and a `design` of `pieces` and `motifs` |
-| | `PUT /panels/:id/glaze`, `POST /panels/:id/cancel` | `glaze`, which the panel then uses for that color |
+| | `PUT /panels/:id/glaze`, `POST /panels/:id/cancel` | `glaze`, which the panel then keeps for that color, even if it runs short |
 | | `PUT /batches/:id/count` | Replaces the whole count, so send any `unused_tiles` again |
 | | `GET /tile-needs`, `GET /pay` | |
 | | `POST /workers/:id/payouts` | `amount_centimes` |
@@ -104,7 +104,7 @@ returns, is only tested.
   everyone's pay is only tested.
 
 **Only tested**
-- The queue's order, the size of a batch, the choice of glaze batch, which panel gets a spare piece,
+- The queue's order, the size of a batch, the choice of glaze batch, which panels let go of one, which panel gets a spare piece,
   what a correction takes back, and tile needs. Random days of work are compared at every step with
   a plain model (src/model.tests) and with independent books (src/books.tests).
 - That no other route gives pay away. Other workers get the same replies whether or not a cutter

@@ -58,7 +58,8 @@ type Books {
   panels: Map<Text, Design> = Map(),
   work: List<Work> = [],
   payouts: List<Payout> = [],
-  taken: Map<Text, SeenPanel> = Map(),  // panels as their setter should still have them
+  taken: Map<Text, SeenPanel> = Map(),      // panels as their setter should still have them
+  chosen: Map<(Text, Text), Text> = Map(),  // the master's glaze batches, by panel and color
   model: Model = Model(),
 }
 
@@ -233,7 +234,11 @@ fn Books.cancel(edit self, id: Str) {
 
 fn Books.reglaze(edit self, id: Str, glaze: Str) {
   form = json.object().put("glaze", glaze).finish()
-  expect @master.put("/panels/{id}/glaze", form).status() == @model.reglaze(id, glaze)
+  reply = @master.put("/panels/{id}/glaze", form)
+  expect reply.status() == @model.reglaze(id, glaze)
+  if reply.status() == 200 and reply.text_at("status") is "cutting" | "offered" {
+    @chosen[(id, glaze.cut('-').0)] = glaze
+  }
 }
 
 fn Books.take_panel(edit self, id: Str) {
@@ -389,6 +394,21 @@ fn Books.audit_waste(self, before: [SeenPanel]) {
   }
 }
 
+// A panel has the glaze batch that the master chose. Otherwise it has any that it had pieces from,
+// unless a correction has taken those back.
+fn Books.audit_glazes(self, before: [SeenPanel], step: Step) {
+  for at, panel in @list<SeenPanel>("/panels").first_items(before.size) {
+    for i, line in panel.kit {
+      had = before[at].kit[i]
+      if @chosen.get((panel.id, line.color)) is some(glaze) {
+        expect line.glaze == glaze
+      } else if had.reserved > 0 and step is not :recount(_, _) {
+        expect line.glaze == had.glaze
+      }
+    }
+  }
+}
+
 fn Books.audit_pay(self) {
   pay = @list<SeenPay>("/pay")
   for cutter in @cutters {
@@ -430,6 +450,7 @@ fn run_day(steps: [Step]) {
       books.run(step)
       books.audit()
       books.audit_waste(before)
+      books.audit_glazes(before, step)
       books.compare_with_model()
     }
 
@@ -460,4 +481,10 @@ test "the books and the model agree when counts are corrected around stocktakes"
     with scenarios {
   set_time_limit(5m)
   run_day(days.muddled_day(seed))
+}
+
+test "the books and the model agree when panels let go of glaze batches" (seed: sim.Seed)
+    with scenarios {
+  set_time_limit(5m)
+  run_day(days.short_day(seed))
 }

@@ -20,11 +20,7 @@ fn most_needed(state: State, skills: [Text]) -> Gap? {
     var widest: Gap? = none
     for kind, line in queued.panel.lines {
       lot = queued.panel.lot_for(kind) else continue
-      edit expected = coming.get_or_insert(lot, 0)
-      covered = min(expected, line.missing())
-      expected -= covered
-
-      pieces = line.missing() - covered
+      pieces = line.missing() - queue.take_coming(edit coming, lot, line.missing())
       if pieces > (widest?.pieces else 0)
           and skills.has(lot.shape)
           and state.glaze(lot.glaze).tiles > 0 {

@@ -1,6 +1,8 @@
 import tasks
 import server/scenarios
-import ./scenes { add_glaze, add_panel, claim_batch, hire, hire_cutter, open_workshop, with_server }
+import ./scenes {
+  add_glaze, add_panel, claim_batch, hire, hire_cutter, insist_on, open_workshop, with_server,
+}
 
 with scenarios
 
@@ -46,9 +48,10 @@ test "two panels can't both count on a glaze batch's last pieces" {
   with_server(() => {
     master = open_workshop()
     for color in ["blue", "white"] { _ = add_glaze(master, "{color}-1", color, 100) }
-    _ = add_panel(master, [("star", "green", 10)])
-    _ = add_panel(master, [("star", "green", 10), ("kite", "blue", 10)])
+    first = add_panel(master, [("star", "green", 10)])
+    second = add_panel(master, [("star", "green", 10), ("kite", "blue", 10)])
     _ = add_panel(master, [("kite", "white", 90)])
+    insist_on(master, "green-1", [first, second])
     _ = master.put("/glazes/green-1/tiles", `{"tiles":1}`)
 
     amina = hire_cutter(master, "amina", 0)
@@ -59,7 +62,8 @@ test "two panels can't both count on a glaze batch's last pieces" {
 test "a cutter gets only their own shapes, within their limit and the tiles on the shelf" {
   with_server(() => {
     master = open_workshop()
-    _ = add_panel(master, [("star", "green", 500), ("kite", "green", 100)])
+    id = add_panel(master, [("star", "green", 500), ("kite", "green", 100)])
+    insist_on(master, "green-1", [id])
     _ = master.put("/glazes/green-1/tiles", `{"tiles":3}`)
     badr = hire(master, "badr", `{"skills":["kite"],"max_batch_pieces":25}`)
     for pieces in [20, 10] {

@@ -42,7 +42,7 @@ pub fn long_day(seed: Int, size: Size) -> List<Step> {
   List.filled_by(size, _ => any_step(edit rng))
 }
 
-// The green runs out while several panels want it, and there's plenty of blue.
+// The green runs out while the master keeps several panels on it, and there's plenty of blue.
 pub fn lean_day(seed: Int) -> List<Step> {
   var rng = random.new(u64(seed))
   var steps: List<Step> = [:set_terms(:square, 8, few(edit rng)), :fire(:blue, 12)]
@@ -52,11 +52,26 @@ pub fn lean_day(seed: Int) -> List<Step> {
     steps.push(:enter(Sketch { first: green, second: if rng.chance(0.6) { blue } else { none } }))
   }
 
+  for panel in 0..6 { steps.push(:reglaze(panel, 0)) }
   steps.push(:stocktake(0, rng.between(1, 2)))
   steps + List.filled_by(12, _ => match rng.below(10) {
     0..=3 => Step.claim_work(pick(edit rng))
     4..=7 => Step.check_work(pick(edit rng), any_losses(edit rng))
     8 => Step.cancel(pick(edit rng))
+    else => any_step(edit rng)
+  })
+}
+
+// Panels are spread over several glaze batches, which keep turning out to be short.
+pub fn short_day(seed: Int) -> List<Step> {
+  var rng = random.new(u64(seed))
+  List.filled_by(30, _ => match rng.below(16) {
+    0..=1 => Step.fire(any_color(edit rng), few(edit rng))
+    2..=5 => Step.enter(any_sketch(edit rng))
+    6..=8 => Step.stocktake(pick(edit rng), pick(edit rng))
+    9..=10 => Step.claim_work(pick(edit rng))
+    11..=12 => Step.check_work(pick(edit rng), Losses { broken: 7, unused_tiles: rng.below(2) })
+    13 => Step.reglaze(pick(edit rng), pick(edit rng))
     else => any_step(edit rng)
   })
 }

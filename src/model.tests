@@ -13,6 +13,7 @@ pub type Model {
   glazes: Map<Text, SeenGlaze> = Map(),
   pub readonly panels: List<SeenPanel> = [],  // from the oldest
   jobs: List<Job> = [],
+  masters_choices: Set<(Int, Text)> = Set(),  // a panel's position, and a color
 }
 
 pub fn Model.new() -> Model { Model {} }
@@ -129,7 +130,7 @@ fn Model.fill(edit self, at: Int) {
   if @panels[at].kit.sum(lacks) == 0 { @panels[at].status = "offered" }
 }
 
-fn Model.settle(edit self) {
+fn Model.choose_and_share(edit self) {
   for at in @queue() {
     for i in 0..@panels[at].kit.size {
       line = @panels[at].kit[i]
@@ -142,6 +143,38 @@ fn Model.settle(edit self) {
   }
 
   for at in @queue() { @fill(at) }
+}
+
+// The pieces of a line's lot that are expected, and that don't fall to the panels ahead of it.
+fn Model.coming_after(self, ahead: [Int], line: SeenLine) -> Int {
+  taken = in_lot(@lines_of(ahead), line.glaze, line.shape).sum(lacks)
+  max(@coming(line.glaze, line.shape) - taken, 0)
+}
+
+fn Model.settle(edit self) {
+  @choose_and_share()
+
+  var has_let_go = false
+  queue = @queue()
+  for place, at in reverse queue {
+    for name, glaze in copy @glazes {
+      lines = @panels[at].kit.filter(line => line.glaze == name)
+      if lines.is_empty()
+          or @tiles_needed(name) <= glaze.tiles
+          or @masters_choices.has((at, glaze.color))
+          or lines.any(line => line.reserved > 0 or @coming_after(queue[..place], line) > 0) {
+        continue
+      }
+
+      for edit line in @panels[at].kit {
+        if line.glaze == name { line.glaze = none }
+      }
+
+      has_let_go = true
+    }
+  }
+
+  if has_let_go { @choose_and_share() }
 }
 
 pub fn Model.set_yield(edit self, shape: Str, per_tile: Int) {
@@ -173,8 +206,7 @@ pub fn Model.claim_work(edit self, cutter: Hands) -> SeenBatch? {
   for place, at in queue {
     var gaps = List<(Int, SeenLine)>()
     for line in @panels[at].kit {
-      ahead = in_lot(@lines_of(queue[..place]), line.glaze, line.shape).sum(lacks)
-      gap = lacks(line) - max(@coming(line.glaze, line.shape) - ahead, 0)
+      gap = lacks(line) - @coming_after(queue[..place], line)
       if gap > 0 and cutter.skills.has(line.shape) and @tiles_on(line.glaze) > 0 {
         gaps.push((gap, line))
       }
@@ -252,8 +284,10 @@ pub fn Model.cancel(edit self, id: Str) -> Int {
 pub fn Model.reglaze(edit self, id: Str, glaze: Text) -> Int {
   at = @position(id)
   line = @panels[at].kit.first_where(line => line.color == @glazes[glaze].color) else return 400
+  is_open = @panels[at].status is "cutting" | "offered"
+  if is_open { @masters_choices.add((at, line.color)) }
   if line.glaze == glaze { return 200 }
-  if @panels[at].status is not "cutting" | "offered" { return 409 }
+  if not is_open { return 409 }
   @give_glaze(at, glaze)
   @panels[at].status = "cutting"
   @settle()

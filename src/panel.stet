@@ -22,6 +22,8 @@ pub type Panel {
   pub readonly lines: Map<Kind, Line>,
   pub readonly glazes: Map<Text, Text> = Map(),  // the glaze batch for each color that has one yet
   pub readonly stage: Stage = :open,
+  // The colors whose glaze batch was chosen by planning. Any other was the master's choice.
+  pub readonly planned: Set<Text> = Set(),
 }
   // A setter only ever has a whole kit.
   claim if @stage is :setting(_) | :set(_) {
@@ -115,13 +117,43 @@ pub fn Panel.lot_for(self, kind: Kind) -> Lot? {
   Lot { glaze: try @glazes.get(kind.color), shape: kind.shape }
 }
 
+// Records the master's choice, which may be the glaze batch that the panel already has.
 pub fn Panel.set_glaze(edit self, color: Str, glaze: Str) {
   proved require @stage is :open
-  require not @glazes.has(color)
+  require @glazes.get(color) == glaze
     or @lines.all((kind, line) => kind.color != color or line.reserved == 0)
   claim every lot: Lot { @held_from(lot) == (old self).held_from(lot) }
 
   @glazes[color] = glaze
+  _ = @planned.swap_remove(color)
+}
+
+pub fn Panel.plan_glaze(edit self, color: Str, glaze: Str) {
+  proved require @stage is :open
+  require not @glazes.has(color)
+  claim every lot: Lot { @held_from(lot) == (old self).held_from(lot) }
+
+  @glazes[color] = glaze
+  @planned.add(color)
+}
+
+// Leaves these colors with no glaze batch, apart from those where the master chose it or the panel
+// has pieces from it. Returns the colors that were let go.
+pub fn Panel.let_go(edit self, colors: Set<Text>) -> Set<Text> {
+  proved require @stage is :open
+  claim every lot: Lot { @held_from(lot) == (old self).held_from(lot) }
+
+  var loose = colors.intersection(@planned)
+  for kind, line in @lines {
+    if line.reserved > 0 { _ = loose.swap_remove(kind.color) }
+  }
+
+  for color in loose {
+    _ = @glazes.swap_remove(color)
+    _ = @planned.swap_remove(color)
+  }
+
+  loose
 }
 
 pub spec fn Panel.needs(self, kind: Kind) -> Int { @lines.get(kind)?.needed else 0 }

@@ -170,6 +170,9 @@ fn change_glaze(master: Staff<Text>, request: Request, id: Str, choice: GlazeCho
       panel.set_glaze(glaze.color, choice.glaze)
       state.panels.put(id, panel)
       planning.settle(edit state)
+    } else if panel.stage is :open {
+      panel.set_glaze(glaze.color, choice.glaze)
+      state.panels.put(id, panel)
     }
 
     http.json_of(200, look_up(state, id))

@@ -14,11 +14,11 @@ spec fn have_their_colors(state: State, by_color: Map<Text, List<Shelf>>) -> Boo
   }
 }
 
-pub fn outlook(state: State, waiting: [Queued]) -> Outlook {
-  claim have_their_colors(state, result.shelves)
+// What the queue lacks, less what's expected from uncounted batches. `wanted` is by glaze batch.
+data Demand { yields: Yields, colors: Set<Text>, wanted: Map<Text, Counts> }
 
-  var yields = Map<Text, Yield>(), colors = Set<Text>()
-  var wanted = Map<Text, Counts>()  // by glaze batch
+fn demand_of(state: State, waiting: [Queued]) -> Demand {
+  var yields = Map<Text, Yield>(), colors = Set<Text>(), wanted = Map<Text, Counts>()
   for queued in waiting {
     for kind, line in queued.panel.lines {
       _ = yields.get_or_insert_by(kind.shape, () => workshop_yield(state, kind.shape))
@@ -33,27 +33,28 @@ pub fn outlook(state: State, waiting: [Queued]) -> Outlook {
     wanted.get_or_insert(lot.glaze, Map()).get_or_insert(lot.shape, 0) -= pieces
   }
 
+  Demand { yields, colors, wanted }
+}
+
+pub fn outlook(state: State, waiting: [Queued]) -> Outlook {
+  claim have_their_colors(state, result.shelves)
+
+  demand = demand_of(state, waiting)
   var by_color = Map<Text, List<Shelf>>()
-  for color in colors {
+  for color in demand.colors {
     invariant have_their_colors(state, by_color)
 
     glazes = state.glazes.all_with_key(it => it.color, color).to_list()
-    by_color[color] =
-      glazes.map(((name, glaze)) => shelf_for(state, name, glaze.tiles, wanted, yields))
+    by_color[color] = glazes.map(((name, glaze)) => shelf_for(state, name, glaze.tiles, demand))
   }
 
-  Outlook { yields, shelves: by_color }
+  Outlook { yields: demand.yields, shelves: by_color }
 }
 
-fn shelf_for(
-  state: State,
-  glaze: Str,
-  tiles: Int,
-  wanted: Map<Text, Counts>,
-  yields: Yields,
-) -> Shelf {
+fn shelf_for(state: State, glaze: Str, tiles: Int, demand: Demand) -> Shelf {
   claim result.glaze == glaze
 
+  Demand { wanted, yields, .. } = demand
   var shelf = Shelf(glaze, tiles)
   if wanted.get(glaze) is some(counts) {
     for shape, pieces in counts { shelf.add_demand(shape, pieces, yields) }
@@ -88,6 +89,15 @@ pub fn unglazed(panel: Panel) -> Map<Text, Counts> {
 
 // Call this at the end of any change that adds panels, tiles or pieces, or frees them.
 pub fn settle(edit state: State) {
+  claim state.only_moves_pieces(old state)
+  claim state.new_glazes_match(old state)
+
+  hand_out(edit state)
+  if let_go_of_short_glazes(edit state) { hand_out(edit state) }
+}
+
+// Chooses glaze batches for the colors that have none, and then shares out the spare pieces.
+fn hand_out(edit state: State) {
   claim state.only_moves_pieces(old state)
   claim state.new_glazes_match(old state)
 
@@ -198,8 +208,74 @@ fn give_glazes(edit state: State, id: Str, glazes: Map<Text, Text>) {
       state.has_color(name, key) or was.glazes.get(key) == name
     }
 
-    panel.set_glaze(color, glaze)
+    panel.plan_glaze(color, glaze)
   }
 
   state.panels.put(id, panel)
+}
+
+// Goes through the queue from the back, and returns whether any panel let go of a glaze batch.
+fn let_go_of_short_glazes(edit state: State) -> Bool {
+  claim state.only_moves_pieces(old state)
+  claim state.new_glazes_match(old state)
+
+  waiting = queue.in_order(state)
+  demand = demand_of(state, waiting)
+  var short = short_shelves(state, demand), has_let_go = false
+  if short.is_empty() { return false }
+
+  being_cut = colors_being_cut(state, waiting)
+  for at, queued in reverse waiting {
+    var unwanted = Set<Text>()
+    for color, glaze in queued.panel.glazes {
+      shelf = short.get(glaze) else continue
+      if shelf.spare_tiles() < 0 and not being_cut[at].has(color) { unwanted.add(color) }
+    }
+
+    if unwanted.is_empty() { continue }
+    colors = let_go(edit state, queued.id, unwanted)
+    for kind, line in queued.panel.lines {
+      if not colors.has(kind.color) { continue }
+      short[queued.panel.glazes[kind.color]].add_demand(kind.shape, -line.missing(), demand.yields)
+      has_let_go = true
+    }
+  }
+
+  has_let_go
+}
+
+// Returns the glaze batches that tile needs would show as short, by name.
+fn short_shelves(state: State, demand: Demand) -> Map<Text, Shelf> {
+  var short = Map<Text, Shelf>()
+  for glaze, _ in demand.wanted {
+    shelf = shelf_for(state, glaze, state.glaze(glaze).tiles, demand)
+    if shelf.spare_tiles() < 0 { short[glaze] = shelf }
+  }
+
+  short
+}
+
+// Returns, for each panel, the colors in which it has pieces on the way.
+fn colors_being_cut(state: State, waiting: [Queued]) -> List<Set<Text>> {
+  var coming = queue.pieces_coming(state)
+  waiting.map(queued => {
+    var colors = Set<Text>()
+    for kind, line in queued.panel.lines {
+      lot = queued.panel.lot_for(kind) else continue
+      if queue.take_coming(edit coming, lot, line.missing()) > 0 { colors.add(kind.color) }
+    }
+
+    colors
+  })
+}
+
+fn let_go(edit state: State, id: Str, unwanted: Set<Text>) -> Set<Text> {
+  proved require state.is_open(id)
+  claim state.only_moves_pieces(old state)
+  claim state.new_glazes_match(old state)
+
+  var panel = state.panel(id)
+  colors = panel.let_go(unwanted)
+  if not colors.is_empty() { state.panels.put(id, panel) }
+  colors
 }

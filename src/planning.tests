@@ -1,8 +1,11 @@
-import server/scenarios
+import json
+import server/scenarios { TestClient }
 import ./scenes {
   add_glaze, add_panel, cut, glaze_of, hire_cutter, log_in, open_workshop, put_shape, status_of,
+  claim_batch, count, hire, hire_star_cutter, insist_on, open_small_workshop, restart, take_stock,
   with_server,
 }
+import ./seen { SeenNeeds }
 
 with scenarios
 
@@ -57,6 +60,7 @@ test "a glaze batch's last pieces go to a panel that they're enough for" {
     _ = add_glaze(master, "blue-1", "blue", 100)
     finishable = add_panel(master, [("star", "green", 10), ("kite", "blue", 20)])
     stranded = add_panel(master, [("star", "green", 15)])
+    insist_on(master, "green-1", [finishable, stranded])
     _ = master.put("/glazes/green-1/tiles", `{"tiles":1}`)
 
     amina = hire_cutter(master, "amina", 0)
@@ -76,11 +80,126 @@ test "when a whole panel takes most of the last pieces, the rest go where they'r
     nearest = add_panel(master, [("star", "green", 6), ("kite", "blue", 1)])
     whole = add_panel(master, [("star", "green", 8)])
     finishable = add_panel(master, [("star", "green", 4), ("kite", "blue", 20)])
+    insist_on(master, "green-1", [nearest, whole, finishable])
     _ = master.put("/glazes/green-1/tiles", `{"tiles":0}`)
 
     _ = master.post("/panels/{canceled}/cancel", "")
     expect status_of(master, whole) == "offered"
     expect master.get("/panels/{finishable}").int_at("missing") == 20
     expect master.get("/panels/{nearest}").int_at("missing") == 7
+  })
+}
+
+// Two panels share green-1, which has ten tiles. Returns the master and their ids.
+fn two_panels_on_ten_tiles() -> (TestClient, Text, Text) {
+  master = open_small_workshop(green_tiles: 10)
+  first = add_panel(master, [("star", "green", 16)])
+  second = add_panel(master, [("star", "green", 20)])
+  expect [first, second].all(id => glaze_of(master, id) == `"green-1"`)
+  (master, first, second)
+}
+
+fn ruin_five_tiles(master: TestClient) {
+  expect cut(hire_star_cutter(master), master, good: 4).int_at("tiles") == 5
+}
+
+// Returns each glaze batch in the tile needs, with its tiles, those needed and those short.
+fn needs(master: TestClient) -> List<(Text, Int, Int, Int)> {
+  json.decode<SeenNeeds>(master.get("/tile-needs").body).glazes
+    .map(need => (need.glaze, need.tiles, need.tiles_needed, need.tiles_short))
+}
+
+test "a panel with nothing cut moves from a glaze batch that's short to one that can cover it" {
+  with_server(() => {
+    (master, first, second) = two_panels_on_ten_tiles()
+    _ = add_glaze(master, "green-2", "green", 100)
+    if each(false, true) { restart() }
+    ruin_five_tiles(master)
+    expect glaze_of(master, first) == `"green-1"` and glaze_of(master, second) == `"green-2"`
+    expect master.get("/panels/{first}").int_at("kit.0.reserved") == 4
+    expect needs(master) == [("green-1", 5, 4, 0), ("green-2", 100, 7, 0)]
+  })
+}
+
+test "a color that's let go waits for a firing if no glaze batch can cover it" {
+  with_server(() => {
+    (master, _, second) = two_panels_on_ten_tiles()
+    ruin_five_tiles(master)
+    expect glaze_of(master, second) == "null"
+    expect master.get("/tile-needs").json_at("to_fire")
+      == "[\{\"color\":\"green\",\"tiles_needed\":7,\"panels\":[\"{second}\"]}]"
+
+    _ = add_glaze(master, "green-2", "green", 7)
+    expect glaze_of(master, second) == `"green-2"`
+  })
+}
+
+test "a panel keeps a short glaze batch that the master chose, even one that it already had" {
+  with_server(() => {
+    (master, first, second) = two_panels_on_ten_tiles()
+    _ = add_glaze(master, "green-2", "green", 100)
+    if each(false, true) { insist_on(master, "green-2", [second]) }
+    insist_on(master, "green-1", [second])
+    restart()
+    ruin_five_tiles(master)
+    expect [first, second].all(id => glaze_of(master, id) == `"green-1"`)
+    expect needs(master) == [("green-1", 5, 11, 6)]
+  })
+}
+
+test "a panel keeps a short glaze batch while pieces are on the way, and after that if any came" {
+  with_server(() => {
+    master = open_small_workshop(green_tiles: 10)
+    id = add_panel(master, [("star", "green", 16)])
+    _ = add_glaze(master, "green-2", "green", 100)
+    batch = claim_batch(hire(master, "amina", `{"skills":["star"],"max_batch_pieces":8}`))
+    expect batch.int_at("tiles") == 2
+    _ = take_stock(master, "green-1", 1)
+    expect needs(master) == [("green-1", 1, 3, 2)]
+
+    (good, unused_tiles, glaze) = each((7, 0, `"green-1"`), (0, 2, `"green-2"`))
+    _ = count(master, batch.text_at("id"), good, unused_tiles)
+    expect glaze_of(master, id) == glaze
+  })
+}
+
+test "panels let go from the back of the queue, and only until the glaze batch isn't short" {
+  with_server(() => {
+    master = open_small_workshop(green_tiles: 15)
+    panels = [18, 18, 17].map(stars => add_panel(master, [("star", "green", stars)]))
+    _ = add_glaze(master, "green-2", "green", 100)
+    _ = take_stock(master, "green-1", 10)
+    expect panels.map(id => glaze_of(master, id)) == [`"green-1"`, `"green-2"`, `"green-1"`]
+  })
+}
+
+test "a color that's let go takes another glaze batch's leftovers in the same change" {
+  with_server(() => {
+    master = open_small_workshop(green_tiles: 10)
+    canceled = add_panel(master, [("star", "green", 20)])
+    _ = cut(hire_star_cutter(master), master, good: 20)
+    _ = add_glaze(master, "green-2", "green", 100)
+    id = add_panel(master, [("star", "green", 20)])
+    _ = master.post("/panels/{canceled}/cancel", "")
+    expect glaze_of(master, id) == `"green-2"`
+
+    _ = take_stock(master, "green-2", 1)
+    expect glaze_of(master, id) == `"green-1"` and status_of(master, id) == "offered"
+  })
+}
+
+test "naming a panel's own glaze batch is the master's choice only while the panel is open" {
+  with_server(() => {
+    master = open_small_workshop(green_tiles: 2)
+    id = add_panel(master, [("star", "green", 7)])
+    batch = cut(hire_star_cutter(master), master, good: 7).text_at("id")
+    omar = hire(master, "omar", `{"is_setter":true}`)
+    is_with_setter = each(false, true)
+    if is_with_setter { _ = omar.post("/panels/{id}/take", "") }
+    insist_on(master, "green-1", [id])
+    if is_with_setter { _ = omar.post("/panels/{id}/give-back", "") }
+
+    _ = master.put("/batches/{batch}/count", `{"good":0}`)
+    expect glaze_of(master, id) == if is_with_setter { "null" } else { `"green-1"` }
   })
 }

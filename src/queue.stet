@@ -70,3 +70,12 @@ pub fn pieces_coming(state: State) -> Map<Lot, Int> {
 
   coming
 }
+
+// Returns how many of a panel's missing pieces are on the way, and takes those out of `coming`.
+// Call it for each panel in the queue's order.
+pub fn take_coming(edit coming: Map<Lot, Int>, lot: Lot, missing: Size) -> Int {
+  edit expected = coming.get(lot) else return 0
+  covered = min(expected, missing)
+  expected -= covered
+  covered
+}

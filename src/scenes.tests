@@ -65,6 +65,14 @@ pub fn add_panel(master: TestClient, kit: [(Str, Str, Int)]) -> Text {
   master.post("/panels", form).text_at("id")
 }
 
+// Makes it the master's choice, so that the panels keep it when it runs short.
+pub fn insist_on(master: TestClient, glaze: Str, panel_ids: [Text]) {
+  form = json.object().put("glaze", glaze).finish()
+  for id in panel_ids {
+    expect master.put("/panels/{id}/glaze", form).status() == 200
+  }
+}
+
 // Returns the glaze batch for the first line of a panel's kit, as JSON.
 pub fn glaze_of(master: TestClient, panel_id: Str) -> Text {
   master.get("/panels/{panel_id}").json_at("kit.0.glaze")

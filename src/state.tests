@@ -318,6 +318,19 @@ test "a setter's panel isn't emptied, swapped or handed to another setter" {
   })
 }
 
+test "a setter's panel doesn't get a glaze batch as the master's choice" {
+  var before = sample(), fountain = Panel("Fountain", Map.of_pairs([(star, 10)]))
+  fountain.plan_glaze("green", "green-1")
+  fountain.reserve(star, edit before.leftovers)
+  fountain.start_setting("omar")
+  before.panels.put("fountain", fountain)
+  expect not is_allowed_from(
+    before,
+    "master",
+    state => state.panels.put("fountain", filled("green-1")),
+  )
+}
+
 test "a cutter earns exactly the pieces accepted, at the batch's rate" {
   (pieces, earned) = each((7, 349), (7, 351), (6, 350))
   expect not is_allowed("laila", state => {

@@ -83,6 +83,16 @@ fn main() {
     )
   }
 
+  // Every panel lets go of a glaze batch that turns out to be empty, and then gets it back.
+  for (tiles, firings) in [(0, 1), (1_000_000_000, 0)] {
+    form = json.object().put("tiles", tiles).finish()
+    put(master, "/glazes/{longest_name("glaze", 0)}/tiles", form)
+    to_fire = master.get_json<TileNeeds>("/tile-needs").to_fire
+    if to_fire.sum(firing => firing.panels.size) != firings * panel_limit {
+      panic("the panels should all move together")
+    }
+  }
+
   batch = log_in("amina").post_json<Claimed>("/batches", json.object().finish())
   workshop.accept(master, batch)
   put(master, "/batches/{batch.id}/count", json.object().put("good", 99_999).finish())

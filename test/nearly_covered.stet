@@ -56,5 +56,12 @@ fn main() {
   // Nothing broke, so the workshop's breakage falls, and every glaze batch will now do.
   workshop.accept(master, batch)
   if panels_without_glaze(master) != 0 { panic("each panel should have a glaze batch") }
+
+  // A poorer yield leaves them just short again, so panels let go and try every one of them.
+  workshop.put_shape(master, shapes[1], 8, rate: 1)
+  if panels_without_glaze(master) != panel_limit - 1 - promised_glazes {
+    panic("only the larger glaze batches should still have a panel")
+  }
+
   if exec.stop(server, :term, 10s) is not :exited(0) { panic("the server didn't stop cleanly") }
 }

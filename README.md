@@ -96,6 +96,9 @@ returns, is only tested.
   nor canceled. A setter only ever has a whole kit. Listing panels by status is only tested.
 - Canceling a panel or releasing a color turns all of those pieces into leftovers of their own glaze
   batch, and is refused only if the panel is with a setter, set or canceled.
+- Planning never takes a piece from a panel, nor lets go of a glaze batch that the panel has pieces
+  from or that the master chose. That it only gives one to a color that has none is checked on every
+  call. A correction that takes back all of a color's pieces can leave the panel free to let go.
 - For a given breakage, the tiles worked out are the fewest that should give enough good pieces. A
   batch has at least one tile, no more than are on the shelf, and is over the cutter's limit only if
   one tile is. Estimating the breakage, and a batch's exact size, are only tested.

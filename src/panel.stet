@@ -123,6 +123,7 @@ pub fn Panel.set_glaze(edit self, color: Str, glaze: Str) {
   require @glazes.get(color) == glaze
     or @lines.all((kind, line) => kind.color != color or line.reserved == 0)
   claim every lot: Lot { @held_from(lot) == (old self).held_from(lot) }
+  claim @masters_choice(color) == glaze
 
   @glazes[color] = glaze
   _ = @planned.swap_remove(color)
@@ -132,6 +133,7 @@ pub fn Panel.plan_glaze(edit self, color: Str, glaze: Str) {
   proved require @stage is :open
   require not @glazes.has(color)
   claim every lot: Lot { @held_from(lot) == (old self).held_from(lot) }
+  claim @holds_on(old self)
 
   @glazes[color] = glaze
   @planned.add(color)
@@ -142,13 +144,26 @@ pub fn Panel.plan_glaze(edit self, color: Str, glaze: Str) {
 pub fn Panel.let_go(edit self, colors: Set<Text>) -> Set<Text> {
   proved require @stage is :open
   claim every lot: Lot { @held_from(lot) == (old self).held_from(lot) }
+  claim @holds_on(old self)
+  claim every color, glaze in @glazes { (old @glazes).get(color) == glaze }
 
   var loose = colors.intersection(@planned)
   for kind, line in @lines {
+    invariant every color in loose { @planned.has(color) }
+    invariant every done, had in @lines {
+      _rest.has(done) or had.reserved == 0 or not loose.has(done.color)
+    }
+
     if line.reserved > 0 { _ = loose.swap_remove(kind.color) }
   }
 
   for color in loose {
+    invariant every other: Text {
+      loose.has(other)
+        or (@glazes.get(other) == (old @glazes).get(other)
+          and @planned.has(other) == (old @planned).has(other))
+    }
+
     _ = @glazes.swap_remove(color)
     _ = @planned.swap_remove(color)
   }
@@ -159,6 +174,22 @@ pub fn Panel.let_go(edit self, colors: Set<Text>) -> Set<Text> {
 pub spec fn Panel.needs(self, kind: Kind) -> Int { @lines.get(kind)?.needed else 0 }
 spec fn Panel.held(self, kind: Kind) -> Int { @lines.get(kind)?.reserved else 0 }
 pub spec fn left(leftovers: Leftovers, lot: Lot) -> Int { leftovers.row(lot) else 0 }
+
+spec fn Panel.masters_choice(self, color: Text) -> Text? {
+  if @planned.has(color) { none } else { @glazes.get(color) }
+}
+
+// Whether the panel still has each piece that it had, from the same glaze batch, and each glaze
+// batch that the master chose.
+pub spec fn Panel.holds_on(self, was: Panel) -> Bool {
+  (every kind: Kind {
+    was.held(kind) == 0
+      or (@held(kind) >= was.held(kind) and @glazes.get(kind.color) == was.glazes.get(kind.color))
+  })
+    and every color: Text {
+      was.masters_choice(color) is none or @masters_choice(color) == was.masters_choice(color)
+    }
+}
 
 // A piece counts under the panel's glaze batch for its color.
 pub spec fn Panel.held_from(self, lot: Lot) -> Int {
@@ -193,6 +224,7 @@ pub fn Panel.reserve(edit self, kind: Kind, edit leftovers: Leftovers) {
   require @lines.has(kind)
   claim is_move(kind, old self, old leftovers, self, leftovers)
   claim keeps_pieces(old self, old leftovers, self, leftovers)
+  claim @holds_on(old self)
   claim if @lot_for(kind) is some(lot) { @lines[kind].missing() == 0 or left(leftovers, lot) == 0 }
 
   lot = @lot_for(kind) else return

@@ -91,6 +91,7 @@ pub fn unglazed(panel: Panel) -> Map<Text, Counts> {
 pub fn settle(edit state: State) {
   claim state.only_moves_pieces(old state)
   claim state.new_glazes_match(old state)
+  claim state.panels_hold_on(old state)
 
   hand_out(edit state)
   if let_go_of_short_glazes(edit state) { hand_out(edit state) }
@@ -100,6 +101,7 @@ pub fn settle(edit state: State) {
 fn hand_out(edit state: State) {
   claim state.only_moves_pieces(old state)
   claim state.new_glazes_match(old state)
+  claim state.panels_hold_on(old state)
 
   var waiting = queue.in_order(state)
 
@@ -120,6 +122,7 @@ fn complete_panels(edit state: State, waiting: [Queued]) -> Bool {
   proved require every queued in waiting { state.is_open(queued.id) }
   claim state.only_moves_pieces(old state)
   claim state.new_glazes_match(old state)
+  claim state.panels_hold_on(old state)
 
   var has_filled = false
   for queued in waiting {
@@ -147,9 +150,16 @@ fn fill(edit state: State, id: Str) {
   proved require state.is_open(id)
   claim state.only_moves_pieces(old state)
   claim state.new_glazes_match(old state)
+  claim state.panels_hold_on(old state)
 
   var panel = state.panel(id)
-  for kind in panel.lines.keys() { panel.reserve(kind, edit state.leftovers) }
+  spec was = panel
+  for kind in panel.lines.keys() {
+    invariant panel.holds_on(was)
+
+    panel.reserve(kind, edit state.leftovers)
+  }
+
   state.panels.put(id, panel)
 }
 
@@ -158,6 +168,7 @@ fn choose_glazes(edit state: State, waiting: [Queued]) -> Bool {
   proved require every queued in waiting { state.is_open(queued.id) }
   claim state.only_moves_pieces(old state)
   claim state.new_glazes_match(old state)
+  claim state.panels_hold_on(old state)
 
   if waiting.all(queued => unglazed(queued.panel).is_empty()) { return false }
   var ahead = outlook(state, waiting), has_chosen = false
@@ -199,6 +210,7 @@ fn give_glazes(edit state: State, id: Str, glazes: Map<Text, Text>) {
   proved require state.is_open(id)
   claim state.only_moves_pieces(old state)
   claim state.new_glazes_match(old state)
+  claim state.panels_hold_on(old state)
 
   var panel = state.panel(id)
   spec was = panel
@@ -218,6 +230,7 @@ fn give_glazes(edit state: State, id: Str, glazes: Map<Text, Text>) {
 fn let_go_of_short_glazes(edit state: State) -> Bool {
   claim state.only_moves_pieces(old state)
   claim state.new_glazes_match(old state)
+  claim state.panels_hold_on(old state)
 
   waiting = queue.in_order(state)
   demand = demand_of(state, waiting)
@@ -273,6 +286,7 @@ fn let_go(edit state: State, id: Str, unwanted: Set<Text>) -> Set<Text> {
   proved require state.is_open(id)
   claim state.only_moves_pieces(old state)
   claim state.new_glazes_match(old state)
+  claim state.panels_hold_on(old state)
 
   var panel = state.panel(id)
   colors = panel.let_go(unwanted)

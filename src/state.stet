@@ -180,6 +180,16 @@ pub spec fn State.only_moves_pieces(self, was: State) -> Bool {
     }
 }
 
+// Whether no panel has lost a piece since `was`, or a glaze batch that it had pieces from or that
+// the master chose.
+pub spec fn State.panels_hold_on(self, was: State) -> Bool {
+  every id: Text {
+    if was.panels.row(id) is some(earlier) {
+      @panels.row(id) is some(now) and now.holds_on(earlier)
+    }
+  }
+}
+
 // `State.rules` proves that every change keeps this true.
 pub proof fn new_workshop_has_no_stray_pieces(lot: Lot) {
   claim State {}.placed(lot) == State {}.accepted(lot)

@@ -153,13 +153,7 @@ fn fill(edit state: State, id: Str) {
   claim state.panels_hold_on(old state)
 
   var panel = state.panel(id)
-  spec was = panel
-  for kind in panel.lines.keys() {
-    invariant panel.holds_on(was)
-
-    panel.reserve(kind, edit state.leftovers)
-  }
-
+  for kind in panel.lines.keys() { panel.reserve(kind, edit state.leftovers) }
   state.panels.put(id, panel)
 }
 

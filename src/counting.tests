@@ -182,3 +182,16 @@ test "only a stocktake after the first count keeps a correction off the shelf" {
     expect green_tiles(master) == 0
   })
 }
+
+test "a stocktake counts even if it changes nothing, but only for its own glaze batch" {
+  with_server(() => {
+    master = open_small_workshop(green_tiles: 40)
+    _ = add_glaze(master, "white-1", "white", 33)
+    _ = add_panel(master, [("star", "green", 24)])
+    id = cut(hire_star_cutter(master), master, good: 18).text_at("id")
+    (glaze, tiles) = each(("green-1", 33), ("white-1", 35))
+    _ = take_stock(master, glaze, 33)
+    expect master.put("/batches/{id}/count", `{"good":18,"unused_tiles":2}`).status() == 200
+    expect green_tiles(master) == tiles
+  })
+}

@@ -2,7 +2,9 @@
 
 ## Open questions
 
-None.
+- **Should dismissing a master also shut out the accounts that they could use?** Here it doesn't,
+  since what they entered stays. A worker whom they hired, or whose password they reset, can still
+  sign in. So after a theft, look through `GET /workers`, and reset the passwords.
 
 ## What must always hold
 
@@ -21,7 +23,7 @@ None.
 9. A panel never lets go by itself of a glaze batch that it has pieces from, or that the master
    chose.
 10. What a cutter has been paid is exactly the sum of their payouts that aren't void.
-11. There's always a master who can sign in.
+11. There's always a master who can sign in, from the first start with a `MASTER_NAME`.
 
 ## Other rules
 
@@ -44,6 +46,7 @@ Glaze batches and leftovers
   panel lets go of a glaze batch that tile needs would show as short, if it has no piece of that
   color reserved or on the way. Expected pieces fall to panels in the queue's order, and whether a
   glaze batch is short is worked out afresh after each panel that lets go.
+- The pieces expected from a batch are rounded down, so a tiny one may put none on the way.
 - If any panel lets go, glaze batches are chosen and spare pieces are shared out once more in the
   same change, for every color that has none.
 - A panel that has pieces from a glaze batch that runs out waits for the master, since moving means

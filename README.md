@@ -107,9 +107,10 @@ returns, is only tested.
   everyone's pay is only tested.
 
 **Only tested**
-- The queue's order, the size of a batch, the choice of glaze batch, which panels let go of one, which panel gets a spare piece,
-  what a correction takes back, and tile needs. Random days of work are compared at every step with
-  a plain model (src/model.tests) and with independent books (src/books.tests).
+- The queue's order, the size of a batch, the choice of glaze batch, which panels let go of one,
+  which panel gets a spare piece, what a correction takes back, and tile needs. Random days of work
+  are compared at every step with a plain model (src/model.tests) and with independent books
+  (src/books.tests).
 - That no other route gives pay away. Other workers get the same replies whether or not a cutter
   has been paid, and other cutters and setters do whatever rate the cutter earned at. A checker sees
   each batch's rate and count, so they can add up earnings. Timing isn't compared.
@@ -119,6 +120,7 @@ returns, is only tested.
 - Speed. test/full_workshop.stet runs the built server at its limits, and test/nearly_covered.stet
   with 10,000 glaze batches that each fall a tile short of a panel. Leftovers have no limit, and a
   change that plans for more than 2 s gets 422 and saves nothing. Measured by hand, with 300,000 rows
-  of leftovers in 1,500 used-up glaze batches, a count took 0.06 s while 499 of the largest panels
-  waited for that color. But where each batch's leftovers covered all but the last of a panel's 200
-  shapes, about 300 waiting panels reached the limit.
+  of leftovers in 1,500 used-up glaze batches, planning took 0.12 s while 475 of the largest panels
+  waited for that color, and 0.22 s if a panel let go, since glaze batches are then chosen twice.
+  But where each batch's leftovers more than covered all but the last of a panel's 200 shapes, about
+  300 waiting panels reached the limit. Expect half as many to reach it when a panel lets go.

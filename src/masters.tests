@@ -86,6 +86,19 @@ test "when masters all dismiss each other at the same moment, the latest stays" 
   })
 }
 
+test "a master who's dismissed just as they dismiss another does so first or not at all" {
+  with_server(() => {
+    (driss, salma) = (add_master("driss"), add_master("salma"))
+    statuses = simulate(only: [], () => tasks.map_index(2, i => {
+      if i == 0 { try_dismissing(salma, "driss") } else { try_dismissing(driss, "master") }
+    }))
+
+    expect statuses[0] == 204 and driss.get("/pay").status() == 401
+    expect (try_login("master").status() == 403) == (statuses[1] == 204)
+    expect salma.get("/pay").status() == 200
+  })
+}
+
 type Person = master | driss | salma | yusuf
 type Event = start(Person) | dismissal(by: Person, of: Person)
 type Events = List<Event> where it.size <= 12

@@ -2,9 +2,9 @@
 
 ## Open questions
 
-- **Should dismissing a master also shut out the accounts that they could use?** Here it doesn't,
-  since what they entered stays. A worker whom they hired, or whose password they reset, can still
-  sign in. So after a theft, look through `GET /workers`, and reset the passwords.
+- **Should a rush order get its glaze batch before spare pieces are shared?** Here it's after, as the
+  ticket on due dates says. So in one change, spare pieces can go to a later panel, and a rush order
+  that had no glaze batch can then be given theirs. The later panel keeps the pieces.
 
 ## What must always hold
 
@@ -24,6 +24,11 @@
    chose.
 10. What a cutter has been paid is exactly the sum of their payouts that aren't void.
 11. There's always a master who can sign in, from the first start with a `MASTER_NAME`.
+12. A cutter is never handed work for one panel while a panel with an earlier date has a gap that
+    they could cut.
+13. A spare piece never goes to one panel while a panel with an earlier date lacks that shape from
+    that glaze batch.
+14. Giving, changing or clearing a date never takes a reserved piece from any panel.
 
 ## Other rules
 
@@ -34,6 +39,13 @@ Designs
 - A design has up to 200 kinds of piece, and up to a million of each.
 - A new panel is refused while 500 lack pieces, and a new glaze batch once there are 10,000.
 
+Dates
+- A panel's `due` is any real day from 2000 to 2099, even a past one. No date counts as the latest
+  date of all, and panels from before there were dates have none.
+- A new panel's `due` may be left out or null. `PUT /panels/:id/due` needs a date, and the schedule
+  refuses an empty `from`.
+- A date can't be set or cleared on a panel that's with a setter, set or canceled.
+
 Glaze batches and leftovers
 - A panel's color gets a glaze batch only when one can cover all of it, from the leftovers, tiles and
   pieces expected from uncounted batches that aren't promised to other panels. Until then it isn't
@@ -41,14 +53,17 @@ Glaze batches and leftovers
 - Of those that can, the one that needs the least cutting wins, and then the one with the most spare
   tiles, and then the first by name.
 - Glaze batches are chosen at each count, and when the master changes a shape or a shelf, or enters,
-  cancels or reglazes a panel. Claiming a batch doesn't choose any.
-- Each time, once the spare pieces are shared out, the queue is gone through once, from the back. A
-  panel lets go of a glaze batch that tile needs would show as short, if it has no piece of that
-  color reserved or on the way. Expected pieces fall to panels in the queue's order, and whether a
-  glaze batch is short is worked out afresh after each panel that lets go.
+  cancels or reglazes a panel, or sets or clears its date. Claiming a batch doesn't choose any.
+- A panel is free to let go of a glaze batch if it has no piece of that color reserved or on the way,
+  and the master didn't choose it. Expected pieces fall to panels in the queue's order.
+- Each time, once the spare pieces are shared out, each dated panel's colors that have no glaze batch
+  are chosen for again, in the queue's order. This leaves out what's promised to later dates that
+  were free to let go when the step began, both in what can cover it and in which one wins.
+- Then the queue is gone through once, from the back. A panel that's free to lets go of a glaze batch
+  that tile needs would show as short, which is worked out afresh after each panel that lets go.
 - The pieces expected from a batch are rounded down, so a tiny one may put none on the way.
-- If any panel lets go, glaze batches are chosen and spare pieces are shared out once more in the
-  same change, for every color that has none.
+- If either step changed anything, glaze batches are chosen and spare pieces are shared out once more
+  in the same change, for every color that has none.
 - A panel that has pieces from a glaze batch that runs out waits for the master, since moving means
   paying to cut that color again.
 - The master may choose any glaze batch of the color instead. The panel's pieces of that color then
@@ -56,21 +71,22 @@ Glaze batches and leftovers
 - Naming the glaze batch that a panel already has makes it the master's choice, and moves nothing.
   On a panel that's with a setter, set or canceled, it changes nothing at all.
 - A glaze batch that a panel got before panels could let go counts as the master's choice.
-- Spare pieces go first to panels that they complete, and then in the queue's order. A panel keeps
-  what it has reserved, even if a smaller one comes along.
+- Spare pieces are shared one date at a time, earliest first. Within a date, they go first to panels
+  that they complete, and then in the queue's order. A panel keeps what it has reserved, even if a
+  smaller or an earlier one comes along.
 - Old glaze batches and their leftovers are kept for good, with no quota, and count toward the
   10,000. README.md gives the limit that this puts on planning.
 - Accepted pieces can't be written off. A setter's breakage can be made good by entering a small
   panel and giving it the same glaze batch.
 
 The queue
-- The panel with the fewest missing pieces comes first. There are no due dates, so a steady flow of
-  small panels can keep a large one waiting.
-- A tie between panels goes to the older. A panel that's held up comes after all the others.
+- Earlier dates come first. Within a date, the panel with the fewest missing pieces comes first, and
+  a tie goes to the older.
+- A panel that's held up comes after the others of its date, and ahead of later dates.
 - A panel is held up if it has a color with no glaze batch, or if a glaze batch has run out and its
   last pieces aren't enough. Those are the ones that are spare or expected from uncounted batches,
-  less what nearer panels need that aren't held up themselves. So a panel that keeps a short glaze
-  batch keeps its place until the shelf is empty.
+  less all that earlier dates lack, and less what nearer panels of its own date need that aren't held
+  up themselves. So a panel that keeps a short glaze batch keeps its place until the shelf is empty.
 - A cutter gets the widest gap that they can fill in the first panel that has one, and a tie goes to
   the first in its kit. Pieces that are expected from uncounted batches aren't handed out again.
 - A batch is whole tiles. It's capped by the tiles on the shelf and by the cutter's
@@ -81,10 +97,23 @@ The queue
   figure weighing as much as 100 pieces. It's rounded up, and is at most 90%. Tile needs use the
   whole workshop's last ten, starting from 10%.
 
+The schedule
+- It keeps the queue's present order, assumes that there are tiles for everything, and ignores
+  uncounted batches, so each gap is all that's missing of one shape in one color.
+- On each calendar day, starting with `from`, the cutters who aren't dismissed take turns in the order
+  they were hired. Each puts their `good_pieces_per_day` into the widest gap that they're skilled in,
+  in the first panel that has one, and a tie goes to the first in its kit. Once that's filled, they go
+  on to the next in the same way.
+- `ready_on` is the day that a panel's last gap is filled, or null if that's not in the first 365
+  days. A panel is `late` if it has a date, and `ready_on` is null or after it.
+- `good_pieces_per_day` is from 0 to 100,000, and affects nothing else. It's 200 for workers who were
+  hired before it existed.
+
 Counts and pay
 - A count can't be more than the used tiles could give. Whatever isn't good counts as broken.
 - If the master lowers a count, the pieces come out of the leftovers, then the back of the queue, and
-  then panels on offer, from the newest. It's refused if they'd have to come from a setter.
+  then panels on offer, from the latest date and then the newest. It's refused if they'd have to come
+  from a setter.
 - A correction moves the shelf by the change in unused tiles, and is refused if they're no longer
   there. But if the master has taken stock of that glaze batch since the batch was first counted, it
   leaves the shelf alone. Stocktakes from before they were recorded don't count.
@@ -102,3 +131,5 @@ Accounts
   later master.
 - A dismissed master's sessions end at once, and they can't sign in again, even if the service is
   started with their name. What they entered or counted stays.
+- Dismissing a master leaves workers' accounts alone. A worker whom they hired, or whose password
+  they reset, can still sign in. So after a theft, look through `GET /workers`, and reset those.

@@ -54,6 +54,7 @@ call $master POST /workers/$id/payouts '{"amount_centimes":1300}'
 | | `POST /glazes`, `PUT /glazes/:name/tiles` | `name`, `color`, `tiles`, or just `tiles` for a stocktake |
 | | `POST /motifs`, `POST /panels` | `name` or `title`, and a `design` of `pieces` and `motifs` |
 | | `PUT /panels/:id/glaze`, `POST /panels/:id/cancel` | `glaze`, which the panel then keeps for that color, even if it runs short |
+| | `PUT /panels/:id/due`, `DELETE /panels/:id/due` | `due`, such as `2027-03-15`, which `POST /panels` also takes |
 | | `PUT /batches/:id/count` | Replaces the whole count, so send any `unused_tiles` again |
 | | `GET /tile-needs`, `GET /pay` | |
 | | `POST /workers/:id/payouts` | `amount_centimes` |

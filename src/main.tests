@@ -46,7 +46,9 @@ fn set_up_crew(name: Str) -> Customer {
 
   _ = setter.post("/panels/{panels[1]}/take", "")
   _ = master.post("/panels/{add_panel(master, [("kite", name, 1)])}/cancel", "")
-  _ = add_panel(master, [("star", name, 1), ("kite", name, 2)])
+  dated = add_panel(master, [("star", name, 1), ("kite", name, 2)], due: "2027-03-15")
+  _ = scenes.delete_due(master, dated)
+  _ = scenes.put_due(master, dated, "2027-03-10")
   _ = claim_batch(cutter)
   _ = master.post("/workers/{id_of(leaver)}/dismiss", "")
   _ = master.post("/masters/{name}-founder/dismiss", "")
@@ -54,14 +56,14 @@ fn set_up_crew(name: Str) -> Customer {
   Customer {
     people: [master, cutter, checker, setter],
     refused: [
-      (cutter, "POST PUT /* except /logout /password /login /batches"),
-      (checker, "POST PUT /* except /logout /password /login /batches/:id/count"),
+      (cutter, "POST PUT DELETE /* except /logout /password /login /batches"),
+      (checker, "POST PUT DELETE /* except /logout /password /login /batches/:id/count"),
       (checker, "PUT /batches/:id/count"),
       // This test can't guess a password, so workers.tests tries those two routes.
-      (leaver, "GET POST PUT /* except /login /password /healthz"),
+      (leaver, "GET POST PUT DELETE /* except /login /password /healthz"),
       (
         setter,
-        "POST PUT /* except /logout /password /login /panels/:id/take /panels/:id/give-back /panels/:id/finish",
+        "POST PUT DELETE /* except /logout /password /login /panels/:id/take /panels/:id/give-back /panels/:id/finish",
       ),
     ] + [cutter, checker, setter].map(worker => (worker, "GET /pay /tile-needs /workers")),
   }

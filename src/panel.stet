@@ -1,6 +1,7 @@
 // A panel, and the pieces that are reserved for it. Pieces only move between a panel and the
 // leftovers through `reserve` and `release`.
 import json { Json }
+import time
 import server/store
 import ./kits { Kind, Kit, Quantity }
 
@@ -17,6 +18,8 @@ pub fn Line.missing(self) -> Size { @needed - @reserved }
 
 pub type Stage = open | setting(setter: Text) | set(setter: Text) | canceled
 
+pub type Day = time.Date where 2000 <= it.year <= 2099, "must be a day from 2000 to 2099"
+
 pub type Panel {
   pub readonly title: Text,
   pub readonly lines: Map<Kind, Line>,
@@ -24,6 +27,7 @@ pub type Panel {
   pub readonly stage: Stage = :open,
   // The colors whose glaze batch was chosen by planning. Any other was the master's choice.
   pub readonly planned: Set<Text> = Set(),
+  pub readonly due: Day? = none,
 }
   // A setter only ever has a whole kit.
   claim if @stage is :setting(_) | :set(_) {
@@ -52,7 +56,7 @@ pub type Panel {
 
 pub Panel is store.Row
 
-pub fn Panel.new(title: Str, kit: Kit) -> Panel {
+pub fn Panel.new(title: Str, kit: Kit, due: Day? = none) -> Panel {
   claim every kind: Kind { result.lines.get(kind)?.needed == kit.get(kind) }
   claim every _, line in result.lines { line.reserved == 0 }
   claim every lot: Lot { result.held_from(lot) == 0 }
@@ -60,7 +64,7 @@ pub fn Panel.new(title: Str, kit: Kit) -> Panel {
 
   var lines = Map<Kind, Line>()
   for kind, needed in kit { lines[kind] = Line { needed } }
-  Panel { title, lines }
+  Panel { title, lines, due }
 }
 
 pub fn Panel.missing(self) -> Int { @lines.values().sum(line => line.missing()) }
@@ -105,6 +109,16 @@ pub fn Panel.give_back(edit self) {
 pub fn Panel.finish_setting(edit self) {
   :setting(setter) = @stage else fail Refusal.not_being_set
   @stage = :set(setter)
+}
+
+pub fn Panel.set_due(edit self, due: Day?) {
+  claim fails == (old @stage is not :open)
+  claim if succeeds { @due == due }
+  claim every lot: Lot { @held_from(lot) == (old self).held_from(lot) }
+  claim @holds_on(old self)
+
+  if @stage is not :open { fail Refusal.not_open }
+  @due = due
 }
 
 // Where the panel's pieces of this kind have to come from.

@@ -7,7 +7,7 @@ import ./access
 import ./motifs
 import ./names { Name }
 import ./pages { Page, PageSize }
-import ./panel { Panel, Refusal, Status }
+import ./panel { Day, Panel, Refusal, Status }
 import ./planning
 import ./state { database, Design, State }
 
@@ -23,6 +23,8 @@ pub fn add_routes(edit router: http.Router<Text>) {
   router.write("POST /panels/:id/finish", finish_setting)
   router.write("POST /panels/:id/cancel", cancel)
   router.write("PUT /panels/:id/glaze", change_glaze)
+  router.write("PUT /panels/:id/due", set_due)
+  router.write("DELETE /panels/:id/due", clear_due)
 
   // allow(mass-assignment): The master sets all of a Design.
   router.write("POST /panels", create)
@@ -34,6 +36,7 @@ LineView is Json { writes_null = true }
 data PanelView {
   id: Text,
   title: Text,
+  due: Day?,
   status: Status,
   setter: Text?,
   missing: Int,
@@ -54,6 +57,7 @@ fn view(id: Str, panel: Panel) -> PanelView {
   PanelView {
     id,
     title: panel.title,
+    due: panel.due,
     status: panel.status(),
     setter: panel.setter(),
     missing: panel.missing(),
@@ -86,7 +90,7 @@ fn show_design(_: SignedIn<Text>, request: Request, id: Str) -> Design {
 
 type Title = Text where not it.is_blank() and it.size <= 400, "must have 1 to 400 bytes"
 
-data NewPanel is Json { title: Title, design: Design }
+data NewPanel is Json { title: Title, design: Design, due: Day? = none }
 
 fn create(master: Staff<Text>, request: Request, new: NewPanel) -> Response {
   database.write(request, master, (state, tx) => {
@@ -95,7 +99,7 @@ fn create(master: Staff<Text>, request: Request, new: NewPanel) -> Response {
     }
 
     id = tx.new_id()
-    state.panels.insert(id, Panel(new.title, motifs.kit_for(state, new.design)))
+    state.panels.insert(id, Panel(new.title, motifs.kit_for(state, new.design), new.due))
     state.designs.insert(id, new.design)
     planning.settle(edit state)
     http.json_of(201, look_up(state, id))
@@ -177,4 +181,33 @@ fn change_glaze(master: Staff<Text>, request: Request, id: Str, choice: GlazeCho
 
     http.json_of(200, look_up(state, id))
   })
+}
+
+data DueForm is Json { due: Day }
+
+fn set_due(master: Staff<Text>, request: Request, id: Str, form: DueForm) -> Response {
+  database.write(request, master, (state, _) => {
+    change_due(edit state, id, form.due)
+    http.json_of(200, look_up(state, id))
+  })
+}
+
+fn clear_due(master: Staff<Text>, request: Request, id: Str) -> Response {
+  database.write(request, master, (state, _) => {
+    change_due(edit state, id, none)
+    http.json_of(200, look_up(state, id))
+  })
+}
+
+fn change_due(edit state: State, id: Str, due: Day?) {
+  claim state.only_moves_pieces(old state)
+  claim state.new_glazes_match(old state)
+
+  // No panel loses a piece by it.
+  claim state.panels_hold_on(old state)
+
+  var panel = error.found(state.panels.get(id))
+  panel.set_due(due) catch refusal { fail conflict(refusal) }
+  state.panels.put(id, panel)
+  planning.settle(edit state)
 }

@@ -2,7 +2,7 @@ import tasks
 import server/scenarios { kill, start }
 import ./scenes {
   add_glaze, add_panel, claim_batch, cut, hire, hire_cutter, log_in, open_workshop, put_shape,
-  status_of, with_server,
+  delete_due, hire_star_cutter, open_workshop_of_fours, put_due, restart, status_of, with_server,
 }
 
 with scenarios
@@ -142,5 +142,83 @@ test "a panel whose glaze batch runs out starts that color again from another" {
     expect master.put(path, `{"glaze":"red-1"}`).text_at("error") == "unknown_glaze"
     _ = add_glaze(master, "red-1", "red", 50)
     expect master.put(path, `{"glaze":"red-1"}`).text_at("error") == "wrong_color"
+  })
+}
+
+test "only the master sets or clears a date, and it outlasts a crash" {
+  with_server(() => {
+    master = open_workshop_of_fours()
+    dated = add_panel(master, [("star", "green", 8)], due: "2027-03-15")
+    id = add_panel(master, [("star", "green", 8)])
+    expect master.get("/panels/{dated}").text_at("due") == "2027-03-15"
+    expect master.get("/panels").json_at("items.1.due") == "null"
+
+    expect put_due(master, id, "2028-02-29").text_at("due") == "2028-02-29"
+    restart()
+    amina = hire_star_cutter(master)
+    expect put_due(amina, id, "2027-03-15").status() == 403
+      and delete_due(amina, id).status() == 403
+    expect master.get("/panels/{id}").text_at("due") == "2028-02-29"
+
+    for _ in 0..2 {
+      reply = delete_due(master, id)
+      expect reply.status() == 200 and reply.json_at("due") == "null"
+    }
+
+    expect put_due(master, "unknown", "2027-03-15").status() == 404
+    expect delete_due(master, "unknown").status() == 404
+  })
+}
+
+test "a date is a real day from 2000 to 2099" {
+  with_server(() => {
+    master = open_workshop_of_fours()
+    id = add_panel(master, [("star", "green", 8)])
+    design = master.get("/panels/{id}/design").body
+    statuses = [
+      (`"2000-01-01"`, 201, 200),
+      (`"2099-12-31"`, 201, 200),
+      (`"1999-12-31"`, 400, 400),
+      (`"2100-01-01"`, 400, 400),
+      (`"2027-02-29"`, 400, 400),
+      (`"15/03/2027"`, 400, 400),
+      (`"2027-3-15"`, 400, 400),
+      (`"2027-03-15T00:00:00Z"`, 400, 400),
+      (`""`, 400, 400),
+      ("20270315", 400, 400),
+      ("null", 201, 400),
+    ]
+
+    for (due, when_entered, when_set) in statuses {
+      form = "\{\"title\":\"Panel\",\"due\":{due},\"design\":{design}}"
+      expect master.post("/panels", form).status() == when_entered
+      expect master.put("/panels/{id}/due", "\{\"due\":{due}}").status() == when_set
+    }
+
+    expect master.put("/panels/{id}/due", `{}`).status() == 400
+  })
+}
+
+test "a panel keeps its date once it's with a setter, set or canceled" {
+  with_server(() => {
+    master = open_workshop_of_fours()
+    id = add_panel(master, [("star", "green", 8)], due: "2027-03-01")
+    _ = cut(hire_star_cutter(master), master, good: 8)
+    expect put_due(master, id, "2027-03-15").text_at("status") == "offered"
+
+    status = each("setting", "set", "canceled")
+    if status == "canceled" {
+      _ = master.post("/panels/{id}/cancel", "")
+    } else {
+      _ = hire(master, "omar", `{"is_setter":true}`).post("/panels/{id}/take", "")
+      if status == "set" { _ = master.post("/panels/{id}/finish", "") }
+    }
+
+    for reply in [put_due(master, id, "2027-03-16"), delete_due(master, id)] {
+      expect reply.status() == 409 and reply.text_at("error") == "not_open"
+    }
+
+    expect status_of(master, id) == status
+    expect master.get("/panels/{id}").text_at("due") == "2027-03-15"
   })
 }

@@ -99,6 +99,7 @@ pub inline fn setters_keep_panels(before: State, after: State, user_id: Str, rol
       and panel.lines == taken.lines
       and panel.glazes == taken.glazes
       and panel.planned == taken.planned
+      and panel.due == taken.due
   })
 }
 

@@ -56,13 +56,22 @@ pub fn take_stock(master: TestClient, glaze: Str, tiles: Int) -> Reply {
 }
 
 // Takes the shape, color and count of each kind of piece, and returns the panel's id.
-pub fn add_panel(master: TestClient, kit: [(Str, Str, Int)]) -> Text {
+pub fn add_panel(master: TestClient, kit: [(Str, Str, Int)], due: Str? = none) -> Text {
   pieces = kit.map(((shape, color, count)) => {
     json.object().put("shape", shape).put("color", color).put("count", count).finish()
   })
 
-  form = "\{\"title\":\"Panel\",\"design\":\{\"pieces\":[{pieces.join(",")}]}}"
+  date = if due is some(day) { "\"due\":\"{day}\"," } else { "" }
+  form = "\{\"title\":\"Panel\",{date}\"design\":\{\"pieces\":[{pieces.join(",")}]}}"
   master.post("/panels", form).text_at("id")
+}
+
+pub fn put_due(master: TestClient, panel_id: Str, due: Str) -> Reply {
+  master.put("/panels/{panel_id}/due", json.object().put("due", due).finish())
+}
+
+pub fn delete_due(master: TestClient, panel_id: Str) -> Reply {
+  master.delete("/panels/{panel_id}/due")
 }
 
 // Makes it the master's choice, so that the panels keep it when it runs short.
@@ -94,6 +103,13 @@ pub fn open_small_workshop(green_tiles: Int) -> TestClient {
   master = log_in("master")
   _ = put_shape(master, "star", 4, 50)
   _ = add_glaze(master, "green-1", "green", green_tiles)
+  master
+}
+
+// As a small workshop, but a tile also gives four kites or four straps.
+pub fn open_workshop_of_fours(green_tiles: Int = 100) -> TestClient {
+  master = open_small_workshop(green_tiles)
+  for shape in ["kite", "strap"] { _ = put_shape(master, shape, 4, 50) }
   master
 }
 

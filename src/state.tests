@@ -1,5 +1,6 @@
 // These tests break each rule on purpose. The routes never do, so nothing else would notice if one
 // were weakened.
+import time
 import ./access
 import ./kits { Kind }
 
@@ -314,6 +315,14 @@ test "a setter's panel isn't emptied, swapped or handed to another setter" {
     var fountain = filled("green-1")
     fountain.start_setting("said")
     if each(true, false) { fountain.finish_setting() }
+    state.panels.put("fountain", fountain)
+  })
+}
+
+test "a setter's panel doesn't get a date" {
+  expect not is_allowed_from(sample_being_set(), "master", state => {
+    var fountain = filled("green-1")
+    fountain.set_due(time.Date { year: 2027, month: 3, day: 15 })
     state.panels.put("fountain", fountain)
   })
 }

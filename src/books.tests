@@ -4,13 +4,16 @@
 import json { Json }
 import sim
 import server/scenarios { TestClient, kill, start }
-import ./days { Color, Losses, Shape, Sketch, Step }
+import ./days { Color, DayOfMarch, Losses, Shape, Sketch, Step }
 import ./model { Hands, Model }
 import ./seen {
   SeenBatch, SeenCount, SeenGlaze, SeenLeftover, SeenLine, SeenNeeds, SeenPanel, SeenPay,
   SeenPayout,
 }
-import ./scenes { add_glaze, add_master, claim_batch, hire, id_of, log_in, put_shape, with_server }
+import ./scenes {
+  add_glaze, add_master, claim_batch, delete_due, hire, id_of, log_in, put_due, put_shape,
+  with_server,
+}
 
 data Items<T> { items: List<T> }
 Items<T: Json> is Json
@@ -153,12 +156,52 @@ fn Books.add_motif(edit self, sketch: Sketch) {
   @motifs[name] = design
 }
 
-fn Books.enter(edit self, sketch: Sketch) {
+fn in_march(day: DayOfMarch?) -> Text? { "2027-03-0{try day}" }
+
+data NewPanel is Json { title: Text, design: Design, due: Text? }
+
+fn Books.enter(edit self, sketch: Sketch, due: Text? = none) {
   design = @design(sketch)
-  form = json.object().put("title", "Panel").put("design", design).finish()
+  form = json.encode(NewPanel { title: "Panel", design, due })
   panel = json.decode<SeenPanel>(@master.post("/panels", form).body)
   @panels[panel.id] = design
-  @model.enter(panel)
+  @model.enter(panel, due)
+}
+
+// No panel loses a piece by it.
+fn Books.set_due(edit self, id: Str, due: Text?) {
+  before = @list<SeenPanel>("/panels")
+  reply = if due is some(day) { put_due(@master, id, day) } else { delete_due(@master, id) }
+  expect reply.status() == @model.set_due(id, due)
+  for at, panel in @list<SeenPanel>("/panels") {
+    expect before[at].kit.all(line => held(panel, line) >= line.reserved)
+  }
+}
+
+// Returns the first date by which the panels lack more of a lot than is expected, if there's one.
+fn Books.first_gap(self, panels: [SeenPanel], glaze: Str, shape: Str) -> Text? {
+  var expected = @work
+    .filter(work => work.count is none and work.batch.glaze == glaze and work.batch.shape == shape)
+    .sum(work => work.batch.pieces * (100 - work.batch.expected_breakage_percent) / 100)
+  for panel in panels.sorted_by(panel => panel.date()) {
+    expected -= panel.kit
+      .filter(line => line.glaze == glaze and line.shape == shape)
+      .sum(line => line.needed - line.reserved)
+    if expected < 0 { return panel.date() }
+  }
+
+  none
+}
+
+// Nothing that the cutter could have cut instead is wanted by an earlier date.
+fn Books.audit_claim(self, batch: SeenBatch, skills: [Text]) {
+  panels = @list<SeenPanel>("/panels?status=cutting")
+  served = @first_gap(panels, batch.glaze, batch.shape) else panic("a batch is for a gap")
+  for glaze in @shelves.keys().filter(glaze => @tiles_on(glaze) > 0) {
+    for shape in skills {
+      expect served <= (@first_gap(panels, glaze, shape) else continue)
+    }
+  }
 }
 
 fn Books.claim_work(edit self, cutter: Int) -> Bool {
@@ -170,6 +213,7 @@ fn Books.claim_work(edit self, cutter: Int) -> Bool {
   batch = json.decode<SeenBatch>(reply.body)
   expect SeenBatch { ..batch, id: "" } == expected
   expect batch.tiles >= 1 and @cutters[cutter].hands.skills.has(batch.shape)
+  @audit_claim(batch, @cutters[cutter].hands.skills)
   @work.push(Work { batch, rate: @rates[batch.shape], claimed_at: @now })
   true
 }
@@ -268,6 +312,8 @@ fn Books.run(edit self, step: Step) {
     :stocktake(glaze, tiles) => @stocktake(nth(@shelves.keys(), glaze), tiles)
     :add_motif(sketch) => @add_motif(sketch)
     :enter(sketch) => @enter(sketch)
+    :enter_dated(sketch, day) => @enter(sketch, in_march(day))
+    :set_due(panel, day) => @set_due(nth(@panels.keys(), panel), in_march(day))
     :claim_work(cutter) => _ = @claim_work(cutter % @cutters.size)
     :check_work(batch, losses) => if not @batches(are_counted: false).is_empty() or @claim_work(0) {
       @count(nth(@batches(are_counted: false), batch), losses)
@@ -384,12 +430,13 @@ fn held(panel: SeenPanel, wanted: SeenLine) -> Int {
     .sum(line => line.reserved)
 }
 
-// No panel is left stranded for want of pieces that have just gone to others that are stranded too.
+// No panel is left stranded for want of pieces that have just gone to others that are stranded too,
+// unless those have an earlier date.
 fn Books.audit_waste(self, before: [SeenPanel]) {
   stranded = @list<SeenPanel>("/panels?status=cutting")
     .filter(panel => panel.kit.any(line => @falls_short(line, @being_cut(line))))
   for panel in stranded {
-    others = stranded.filter(other => other.id != panel.id)
+    others = stranded.filter(other => other.id != panel.id and other.date() >= panel.date())
     expect panel.kit.any(line => @falls_short(line, others.sum(it => gained(it, before, line))))
   }
 }
@@ -487,4 +534,10 @@ test "the books and the model agree when panels let go of glaze batches" (seed: 
     with scenarios {
   set_time_limit(5m)
   run_day(days.short_day(seed))
+}
+
+test "the books and the model agree when panels have dates" (seed: sim.Seed) with scenarios {
+  set_time_limit(5m)
+  undated = each(days.long_day(seed, 50), days.lean_day(seed), days.short_day(seed))
+  run_day(days.dated_day(seed, undated))
 }

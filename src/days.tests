@@ -9,6 +9,7 @@ pub type Shape = star | kite | square
 
 pub type Part = pieces(Shape, Color, count: Few) | motif(Pick, repeats: Repeats)
 pub type Repeats = Int where 1 <= it <= 3
+pub type DayOfMarch = Int where 1 <= it <= 3
 pub data Sketch { first: Part, second: Part? = none, third: Part? = none }
 
 pub fn Sketch.parts(self) -> List<Part> { [some(@first), @second, @third].filter_map(part => part) }
@@ -22,6 +23,8 @@ pub type Step =
   | stocktake(glaze: Pick, tiles: Pick)
   | add_motif(Sketch)
   | enter(Sketch)
+  | enter_dated(Sketch, DayOfMarch)
+  | set_due(panel: Pick, DayOfMarch?)
   | claim_work(cutter: Pick)
   | check_work(batch: Pick, Losses)
   | recount(batch: Pick, Losses)
@@ -89,6 +92,24 @@ pub fn muddled_day(seed: Int) -> List<Step> {
       else => any_step(edit rng)
     }
   })
+}
+
+// One of the days above, on which most panels have dates, and the master keeps changing them.
+pub fn dated_day(seed: Int, undated: [Step]) -> List<Step> {
+  var rng = random.new(u64(seed) + 1), steps = List<Step>()
+  for step in undated {
+    if step is :enter(sketch) and rng.chance(0.7) {
+      steps.push(:enter_dated(sketch, rng.between(1, 3)))
+    } else {
+      steps.push(step)
+    }
+
+    if rng.chance(0.25) {
+      steps.push(:set_due(pick(edit rng), DayOfMarch.of(rng.below(4))))
+    }
+  }
+
+  steps
 }
 
 fn any_step(edit rng: Rng) -> Step {

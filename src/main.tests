@@ -46,9 +46,11 @@ fn set_up_crew(name: Str) -> Customer {
 
   _ = setter.post("/panels/{panels[1]}/take", "")
   _ = master.post("/panels/{add_panel(master, [("kite", name, 1)])}/cancel", "")
-  dated = add_panel(master, [("star", name, 1), ("kite", name, 2)], due: "2027-03-15")
-  _ = scenes.delete_due(master, dated)
-  _ = scenes.put_due(master, dated, "2027-03-10")
+
+  // The panel that's left waiting has no date, or the next crew's cutters would work on it.
+  waiting = add_panel(master, [("star", name, 1), ("kite", name, 2)], due: "2027-03-15")
+  _ = scenes.delete_due(master, waiting)
+  _ = scenes.put_due(master, panels[2], "2027-03-10")
   _ = claim_batch(cutter)
   _ = master.post("/workers/{id_of(leaver)}/dismiss", "")
   _ = master.post("/masters/{name}-founder/dismiss", "")

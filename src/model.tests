@@ -49,12 +49,18 @@ fn Model.coming(self, glaze: Text?, shape: Str) -> Int {
 
 fn Model.tiles_on(self, glaze: Text?) -> Int { @glazes[glaze else return 0].tiles }
 
+fn Model.dates(self) -> List<Text> { Set.of(@panels.map(panel => panel.date())).keys().sorted() }
+
 // Returns the positions of the panels that lack pieces, in the order that they're served.
-fn Model.queue(self) -> List<Int> {
+fn Model.queue(self) -> List<Int> { @dates().flat_map(date => @queue_on(date)) }
+
+fn Model.queue_on(self, date: Str) -> List<Int> {
+  earlier = @with_status("cutting").filter(at => @panels[at].date() < date)
+  same_date = @with_status("cutting").filter(at => @panels[at].date() == date)
   var moving = List<Int>(), stuck = List<Int>()
-  for at in @with_status("cutting").sorted_by(at => (@panels[at].kit.sum(lacks), at)) {
-    is_stuck = @panels[at].kit.any(line => {
-      wanted = lacks(line) + in_lot(@lines_of(moving), line.glaze, line.shape).sum(lacks)
+  for at in same_date.sorted_by(at => (@panels[at].kit.sum(lacks), at)) {
+    is_stuck = @panels[at].kit.filter(line => lacks(line) > 0).any(line => {
+      wanted = lacks(line) + in_lot(@lines_of(earlier + moving), line.glaze, line.shape).sum(lacks)
       spare = max(@left_over(line.glaze, line.shape), 0)  // A lower count overdraws it at first.
       @tiles_on(line.glaze) == 0 and wanted > spare + @coming(line.glaze, line.shape)
     })
@@ -193,9 +199,9 @@ pub fn Model.set_tiles(edit self, glaze: Str, color: Str, tiles: Int) {
 }
 
 // Takes just the id and the needs from the server's panel. The books check those.
-pub fn Model.enter(edit self, panel: SeenPanel) {
+pub fn Model.enter(edit self, panel: SeenPanel, due: Text?) {
   kit = panel.kit.map(line => SeenLine { ..line, glaze: none, reserved: 0 })
-  @panels.push(SeenPanel { id: panel.id, status: "cutting", kit })
+  @panels.push(SeenPanel { id: panel.id, due, status: "cutting", kit })
   @settle()
 }
 
@@ -271,7 +277,7 @@ fn Model.position(self, id: Str) -> Int {
   @panels.find_where(panel => panel.id == id) else panic("it was entered")
 }
 
-// This and the next two return the reply's status.
+// This and the next three return the reply's status.
 pub fn Model.cancel(edit self, id: Str) -> Int {
   edit panel = @panels[@position(id)]
   if panel.status is not "cutting" | "offered" { return 409 }
@@ -290,6 +296,14 @@ pub fn Model.reglaze(edit self, id: Str, glaze: Text) -> Int {
   if not is_open { return 409 }
   @give_glaze(at, glaze)
   @panels[at].status = "cutting"
+  @settle()
+  200
+}
+
+pub fn Model.set_due(edit self, id: Str, due: Text?) -> Int {
+  edit panel = @panels[@position(id)]
+  if panel.status is not "cutting" | "offered" { return 409 }
+  panel.due = due
   @settle()
   200
 }

@@ -69,6 +69,11 @@ pub fn Panel.new(title: Str, kit: Kit, due: Day? = none) -> Panel {
 
 pub fn Panel.missing(self) -> Int { @lines.values().sum(line => line.missing()) }
 
+// Orders panels by date. No date counts as the latest of all.
+pub fn Panel.deadline(self) -> Int {
+  if @due is some(day) { day.day_number() } else { Int.max_value() }
+}
+
 pub fn Panel.is_complete(self) -> Bool {
   claim result == every _, line in @lines { line.reserved == line.needed }
 

@@ -5,35 +5,50 @@ import ./state { State }
 
 pub data Queued { id: Text, panel: Panel }
 
-// Returns the panels that lack pieces, with the nearest to completion first. A tie goes to the
-// older one. Those that are held up for want of a glaze batch or its tiles come after the rest.
+// Returns the panels that lack pieces, by date, and then with the nearest to completion first. A
+// tie goes to the older one. Those that are held up for want of a glaze batch or its tiles come
+// after the rest of their date.
 pub fn in_order(state: State) -> List<Queued> {
   claim every queued in result { state.is_open(queued.id) }
 
-  var ranked = List<(Int, Queued)>()
+  var ranked = List<((Int, Int), Queued)>()
   for (id, panel) in take state.panels
       .all_with_key(it => it.status, Status.cutting.name)
       .to_list() {
     invariant every entry in ranked { state.is_open(entry.1.id) }
 
-    ranked.push((panel.missing(), Queued { id, panel }))
+    ranked.push(((panel.deadline(), panel.missing()), Queued { id, panel }))
   }
 
   ranked.sort_by(entry => entry.0)
 
   coming = pieces_coming(state)
-  var promised = Map<Lot, Int>(), moving = List<Queued>(), held_up = List<Queued>()
+  var promised = Map<Lot, Int>(), ordered = List<Queued>(), held_up = List<Queued>()
   for (_, queued) in take ranked {
+    if held_up.first() is some(first) and first.panel.deadline() < queued.panel.deadline() {
+      // Even a panel that's held up gets pieces before any later date does.
+      for earlier in held_up { add_lacking(edit promised, earlier.panel) }
+      ordered.append(replace(edit held_up, []))
+    }
+
     if last_pieces_for(state, queued.panel, coming, promised) is some(share) {
       for (lot, pieces) in share { promised.get_or_insert(lot, 0) += pieces }
-      moving.push(queued)
+      ordered.push(queued)
     } else {
       held_up.push(queued)
     }
   }
 
-  moving.append(held_up)
-  moving
+  ordered.append(held_up)
+  ordered
+}
+
+// Adds the pieces that a panel lacks in the colors that have a glaze batch.
+pub fn add_lacking(edit totals: Map<Lot, Int>, panel: Panel) {
+  for kind, line in panel.lines {
+    if line.missing() == 0 { continue }
+    totals.get_or_insert(panel.lot_for(kind) else continue, 0) += line.missing()
+  }
 }
 
 // Returns the pieces that a panel counts on from glaze batches that have run out, or none if it's

@@ -2,7 +2,11 @@
 import json { Json }
 
 pub data SeenLine { shape: Text, color: Text, glaze: Text?, needed: Int, reserved: Int }
-pub data SeenPanel is Json { id: Text, status: Text, kit: List<SeenLine> }
+pub data SeenPanel is Json { id: Text, due: Text?, status: Text, kit: List<SeenLine> }
+
+// Dates are in order as text, and this puts no date after them all.
+pub fn SeenPanel.date(self) -> Text { @due else "never" }
+
 pub data SeenLeftover is Json { glaze: Text, shape: Text, pieces: Int }
 pub data SeenGlaze is Json { name: Text, color: Text, tiles: Int }
 

@@ -144,11 +144,15 @@ fn Model.choose_and_share(edit self) {
     }
   }
 
-  for at in @queue() {
-    if @panels[at].kit.all(line => lacks(line) <= @left_over(line.glaze, line.shape)) { @fill(at) }
-  }
+  for date in @dates() {
+    for at in @queue_on(date) {
+      if @panels[at].kit.all(line => lacks(line) <= @left_over(line.glaze, line.shape)) {
+        @fill(at)
+      }
+    }
 
-  for at in @queue() { @fill(at) }
+    for at in @queue_on(date) { @fill(at) }
+  }
 }
 
 // The pieces of a line's lot that are expected, and that don't fall to the panels ahead of it.

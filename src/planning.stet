@@ -108,39 +108,47 @@ fn hand_out(edit state: State) {
   // A panel that gets a glaze batch may no longer be held up.
   if choose_glazes(edit state, waiting) { waiting = queue.in_order(state) }
 
-  // Whole panels come first, so pieces that would complete one aren't spread over others. They may
-  // take the last pieces that another panel was counting on.
+  // Within a date, whole panels come first, so pieces that would complete one aren't spread over
+  // others. They may take the last pieces that another panel was counting on.
   if complete_panels(edit state, waiting) { waiting = queue.in_order(state) }
 
   for queued in waiting {
-    if on_hand(state, queued.panel) > 0 { fill(edit state, queued.id) }
+    if on_hand(state, queued.panel, kept: Map()) > 0 { fill(edit state, queued.id) }
   }
 }
 
-// Fills each panel that the leftovers can complete, and returns whether there was one.
+// Fills each panel that the leftovers can complete, and returns whether there was one. It leaves
+// what earlier dates lack, which comes to the same as sharing one date at a time, without putting
+// the queue in order again for each.
 fn complete_panels(edit state: State, waiting: [Queued]) -> Bool {
   proved require every queued in waiting { state.is_open(queued.id) }
   claim state.only_moves_pieces(old state)
   claim state.new_glazes_match(old state)
   claim state.panels_hold_on(old state)
 
-  var has_filled = false
-  for queued in waiting {
-    if on_hand(state, queued.panel) < queued.panel.missing() { continue }
-    fill(edit state, queued.id)
-    has_filled = true
+  var has_filled = false, kept = Map<Lot, Int>()
+  for same_date in waiting.chunks_by(queued => queued.panel.deadline()) {
+    for queued in same_date {
+      if on_hand(state, queued.panel, kept) < queued.panel.missing() { continue }
+      fill(edit state, queued.id)
+      has_filled = true
+    }
+
+    if same_date[0].panel.due is none { break }
+    for queued in same_date { queue.add_lacking(edit kept, state.panel(queued.id)) }
   }
 
   has_filled
 }
 
-// Returns how many of a panel's missing pieces are among the leftovers.
-fn on_hand(state: State, panel: Panel) -> Int {
+// Returns how many of a panel's missing pieces are among the leftovers that aren't kept for others.
+fn on_hand(state: State, panel: Panel, kept: Map<Lot, Int>) -> Int {
   var pieces = 0
   for kind, line in panel.lines {
     if line.missing() == 0 { continue }
     lot = panel.lot_for(kind) else continue
-    pieces += min(line.missing(), state.leftovers.get(lot) else 0)
+    spare = state.leftovers.get(lot) else continue
+    pieces += min(line.missing(), max(spare - (kept.get(lot) else 0), 0))
   }
 
   pieces

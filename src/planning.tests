@@ -3,7 +3,7 @@ import server/scenarios { TestClient }
 import ./scenes {
   add_glaze, add_panel, cut, glaze_of, hire_cutter, log_in, open_workshop, put_shape, status_of,
   claim_batch, count, hire, hire_star_cutter, insist_on, open_small_workshop, restart, take_stock,
-  with_server,
+  open_workshop_of_fours, put_due, with_server,
 }
 import ./seen { SeenNeeds }
 
@@ -201,5 +201,45 @@ test "naming a panel's own glaze batch is the master's choice only while the pan
 
     _ = master.put("/batches/{batch}/count", `{"good":0}`)
     expect glaze_of(master, id) == if is_with_setter { "null" } else { `"green-1"` }
+  })
+}
+
+fn reserved(master: TestClient, panel_id: Str) -> Int {
+  master.get("/panels/{panel_id}").int_at("kit.0.reserved")
+}
+
+test "spare pieces go to the earlier date, and complete a panel first only within a date" {
+  with_server(() => {
+    master = open_workshop_of_fours()
+    large = add_panel(master, [("star", "green", 40)], due: "2027-03-10")
+    small = add_panel(master, [("star", "green", 8)])
+    batch = claim_batch(hire(master, "amina", `{"skills":["star","kite"],"max_batch_pieces":20}`))
+    expect batch.int_at("tiles") == 5
+    is_same_date = each(false, true)
+    if is_same_date { _ = put_due(master, small, "2027-03-10") }
+
+    _ = count(master, batch.text_at("id"), good: 18)
+    shares = if is_same_date { (10, 8) } else { (18, 0) }
+    expect (reserved(master, large), reserved(master, small)) == shares
+    expect (status_of(master, small) == "offered") == is_same_date
+
+    expect put_due(master, small, "2027-03-01").status() == 200
+    expect (reserved(master, large), reserved(master, small)) == shares
+  })
+}
+
+test "what an earlier date leaves goes first to a panel that it completes" {
+  with_server(() => {
+    master = open_workshop_of_fours()
+    canceled = add_panel(master, [("star", "green", 20)])
+    _ = cut(hire_star_cutter(master), master, good: 20)
+    kites = each(0, 1)
+    kit: List<(Str, Str, Int)> = [("star", "green", 10), ("kite", "green", 1)]
+    earlier = add_panel(master, kit[..1 + kites], due: "2027-03-10")
+    nearer = add_panel(master, [("star", "green", 3), ("kite", "green", 2)])
+    whole = add_panel(master, [("star", "green", 10)])
+
+    _ = master.post("/panels/{canceled}/cancel", "")
+    expect [earlier, nearer, whole].map(id => reserved(master, id)) == [10, 0, 10]
   })
 }

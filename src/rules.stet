@@ -2,7 +2,7 @@
 import ./access { master_role }
 import ./kits { Kind }
 import ./motifs
-import ./panel { Lot, Panel }
+import ./panel { Lot, Panel, Status }
 import ./state { Batch, Design, Payout, State }
 
 pub inline fn catalog_stays(before: State, after: State) -> Bool {
@@ -134,6 +134,42 @@ fn add_reserved(edit totals: Map<Lot, Int>, panel: Panel, sign: Int) {
     lot = panel.lot_for(kind) else panic("a reserved piece has a glaze batch")
     totals.get_or_insert(lot, 0) += sign * line.reserved
   }
+}
+
+// No panel gains a piece that one with an earlier date is left lacking. That leaves out a panel
+// that has only just got the glaze batch, which a rush order does after the pieces are shared.
+pub fn earlier_dates_come_first(before: State, after: State) -> Bool {
+  served = latest_dates_served(before, after)
+  if served.is_empty() { return true }
+  after.panels.all_with_key(it => it.status, Status.cutting.name).keys().all(id => {
+    if after.panels.read(id, panel => panel.due is none) == true { return true }
+    (was, panel) = (before.panels.get(id) else return true, after.panel(id))
+    panel.lines.all((kind, line) => {
+      lot = panel.lot_for(kind) else return true
+      latest = served.get(lot) else return true
+      line.missing() == 0 or latest <= panel.deadline() or was.lot_for(kind) != lot
+    })
+  })
+}
+
+// Returns, for each lot, the latest deadline of a panel that has gained pieces of it.
+fn latest_dates_served(before: State, after: State) -> Map<Lot, Int> {
+  var served = Map<Lot, Int>()
+  _ = after.panels.all_changes(before.panels, (_, was, now) => {
+    panel = now else return true
+    var gains = Map<Lot, Int>()
+    add_reserved(edit gains, panel, 1)
+    if was is some(earlier) { add_reserved(edit gains, earlier, -1) }
+    for lot, pieces in gains {
+      if pieces > 0 {
+        served[lot] = max(panel.deadline(), served.get(lot) else panel.deadline())
+      }
+    }
+
+    true
+  })
+
+  served
 }
 
 inline fn touches_no_batch(before: State, after: State) -> Bool {

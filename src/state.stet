@@ -222,6 +222,12 @@ pub State is saved_state.Stored {
       }
     }
 
+    // This one isn't proved.
+    tx.guard_rule(
+      "spare pieces go to earlier dates first",
+      rules.earlier_dates_come_first(before, after),
+    )
+
     listed = tx.keeps_rule(
       "shapes, workers and glaze colors stay on the books",
       rules.catalog_stays(before, after),

@@ -255,6 +255,23 @@ test "a panel's pieces come from its own glaze batch, which has their color" {
   expect not is_allowed("master", state => state.panels.put("fountain", ten_stars("white-1")))
 }
 
+fn in_march(day: Int) -> panel.Day { time.Date { year: 2027, month: 3, day } }
+
+test "a spare piece doesn't go past an earlier date that lacks it" {
+  (day, glaze) = (each(9, 10, 11), each("green-1", "green-2"))
+  var before = sample(), rival = ten_stars(glaze), fountain = filled("green-1")
+  rival.set_due(in_march(day))
+  before.panels.insert("rival", rival)
+  is_dated = each(false, true)
+  if is_dated { fountain.set_due(in_march(10)) }
+  was_allowed = is_allowed_from(before, "master", state => {
+    state.leftovers.remove(stars)
+    state.panels.put("fountain", fountain)
+  })
+
+  expect was_allowed == (glaze == "green-2" or (is_dated and day >= 10))
+}
+
 test "a panel that's been set never changes" {
   var before = sample(), fountain = filled("green-1")
   fountain.start_setting("omar")
@@ -322,7 +339,7 @@ test "a setter's panel isn't emptied, swapped or handed to another setter" {
 test "a setter's panel doesn't get a date" {
   expect not is_allowed_from(sample_being_set(), "master", state => {
     var fountain = filled("green-1")
-    fountain.set_due(time.Date { year: 2027, month: 3, day: 15 })
+    fountain.set_due(in_march(15))
     state.panels.put("fountain", fountain)
   })
 }

@@ -541,3 +541,8 @@ test "the books and the model agree when panels have dates" (seed: sim.Seed) wit
   undated = each(days.long_day(seed, 50), days.lean_day(seed), days.short_day(seed))
   run_day(days.dated_day(seed, undated))
 }
+
+test "the books and the model agree when rush orders take tiles" (seed: sim.Seed) with scenarios {
+  set_time_limit(5m)
+  run_day(days.rushed_day(seed))
+}

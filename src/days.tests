@@ -112,6 +112,20 @@ pub fn dated_day(seed: Int, undated: [Step]) -> List<Step> {
   steps
 }
 
+// Panels keep arriving for a few small glaze batches, and their dates keep changing places.
+pub fn rushed_day(seed: Int) -> List<Step> {
+  var rng = random.new(u64(seed))
+  List.filled_by(30, _ => match rng.below(16) {
+    0..=2 => Step.fire(any_color(edit rng), few(edit rng))
+    3..=4 => Step.enter(any_sketch(edit rng))
+    5..=7 => Step.enter_dated(any_sketch(edit rng), rng.between(1, 3))
+    8..=11 => Step.set_due(pick(edit rng), DayOfMarch.of(rng.below(4)))
+    12 => Step.claim_work(pick(edit rng))
+    13 => Step.check_work(pick(edit rng), any_losses(edit rng))
+    else => any_step(edit rng)
+  })
+}
+
 fn any_step(edit rng: Rng) -> Step {
   match rng.below(103) {
     0..=3 => :set_terms(any_shape(edit rng), few(edit rng), few(edit rng))

@@ -161,30 +161,61 @@ fn Model.coming_after(self, ahead: [Int], line: SeenLine) -> Int {
   max(@coming(line.glaze, line.shape) - taken, 0)
 }
 
-fn Model.settle(edit self) {
-  @choose_and_share()
+// Whether the panel in this place in the queue has the glaze batch, and is free to let go of it.
+fn Model.is_free(self, queue: [Int], place: Int, glaze: Text) -> Bool {
+  lines = @panels[queue[place]].kit.filter(line => line.glaze == glaze)
+  not lines.is_empty()
+    and not @masters_choices.has((queue[place], @glazes[glaze].color))
+    and lines.all(line => line.reserved == 0 and @coming_after(queue[..place], line) == 0)
+}
 
-  var has_let_go = false
+fn Model.let_go(edit self, at: Int, glaze: Text) {
+  for edit line in @panels[at].kit {
+    if line.glaze == glaze { line.glaze = none }
+  }
+}
+
+// Chooses for each dated panel in a workshop where the later dates that could have let go.
+fn Model.rush(edit self) -> Bool {
   queue = @queue()
-  for place, at in reverse queue {
-    for name, glaze in copy @glazes {
-      lines = @panels[at].kit.filter(line => line.glaze == name)
-      if lines.is_empty()
-          or @tiles_needed(name) <= glaze.tiles
-          or @masters_choices.has((at, glaze.color))
-          or lines.any(line => line.reserved > 0 or @coming_after(queue[..place], line) > 0) {
-        continue
-      }
-
-      for edit line in @panels[at].kit {
-        if line.glaze == name { line.glaze = none }
-      }
-
-      has_let_go = true
+  var free = List<(Int, Text)>(), has_chosen = false
+  for place, at in queue {
+    for name in @glazes.keys().filter(name => @is_free(queue, place, name)) {
+      free.push((at, name))
     }
   }
 
-  if has_let_go { @choose_and_share() }
+  for at in queue.filter(at => @panels[at].due is not none) {
+    for i in 0..@panels[at].kit.size {
+      line = @panels[at].kit[i]
+      if line.glaze is not none { continue }
+      var trial = copy self
+      for (other, name) in free {
+        if @panels[other].date() > @panels[at].date() { trial.let_go(other, name) }
+      }
+
+      @give_glaze(at, trial.best_glaze(at, line.color) else continue)
+      has_chosen = true
+    }
+  }
+
+  has_chosen
+}
+
+fn Model.settle(edit self) {
+  @choose_and_share()
+
+  var has_changed = @rush()
+  queue = @queue()
+  for place, at in reverse queue {
+    for name, glaze in copy @glazes {
+      if @tiles_needed(name) <= glaze.tiles or not @is_free(queue, place, name) { continue }
+      @let_go(at, name)
+      has_changed = true
+    }
+  }
+
+  if has_changed { @choose_and_share() }
 }
 
 pub fn Model.set_yield(edit self, shape: Str, per_tile: Int) {

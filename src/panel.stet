@@ -158,15 +158,12 @@ pub fn Panel.plan_glaze(edit self, color: Str, glaze: Str) {
   @planned.add(color)
 }
 
-// Leaves these colors with no glaze batch, apart from those where the master chose it or the panel
-// has pieces from it. Returns the colors that were let go.
-pub fn Panel.let_go(edit self, colors: Set<Text>) -> Set<Text> {
-  proved require @stage is :open
-  claim every lot: Lot { @held_from(lot) == (old self).held_from(lot) }
-  claim @holds_on(old self)
-  claim every color, glaze in @glazes { (old @glazes).get(color) == glaze }
+// Returns the colors whose glaze batch was chosen by planning, and in which nothing is reserved.
+pub fn Panel.loose_colors(self) -> Set<Text> {
+  claim every color in result { @planned.has(color) }
+  claim every kind, line in @lines { line.reserved == 0 or not result.has(kind.color) }
 
-  var loose = colors.intersection(@planned)
+  var loose = copy @planned
   for kind, line in @lines {
     invariant every color in loose { @planned.has(color) }
     invariant every done, had in @lines {
@@ -176,6 +173,18 @@ pub fn Panel.let_go(edit self, colors: Set<Text>) -> Set<Text> {
     if line.reserved > 0 { _ = loose.swap_remove(kind.color) }
   }
 
+  loose
+}
+
+// Leaves these colors with no glaze batch, apart from those where the master chose it or the panel
+// has pieces from it. Returns the colors that were let go.
+pub fn Panel.let_go(edit self, colors: Set<Text>) -> Set<Text> {
+  proved require @stage is :open
+  claim every lot: Lot { @held_from(lot) == (old self).held_from(lot) }
+  claim @holds_on(old self)
+  claim every color, glaze in @glazes { (old @glazes).get(color) == glaze }
+
+  loose = colors.intersection(@loose_colors())
   for color in loose {
     invariant every other: Text {
       loose.has(other)

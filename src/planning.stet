@@ -14,6 +14,14 @@ spec fn have_their_colors(state: State, by_color: Map<Text, List<Shelf>>) -> Boo
   }
 }
 
+spec fn Outlook.has_same_glazes(self, was: Outlook) -> Bool {
+  every color, of_color in @shelves {
+    was.shelves.get(color) is some(earlier)
+      and earlier.size == of_color.size
+      and every at in 0..of_color.size { of_color[at].glaze == earlier[at].glaze }
+  }
+}
+
 // What the queue lacks, less what's expected from uncounted batches. `wanted` is by glaze batch.
 data Demand { yields: Yields, colors: Set<Text>, wanted: Map<Text, Counts> }
 
@@ -36,7 +44,8 @@ fn demand_of(state: State, waiting: [Queued]) -> Demand {
   Demand { yields, colors, wanted }
 }
 
-pub fn outlook(state: State, waiting: [Queued]) -> Outlook {
+// It has every glaze batch of the queue's colors, unless `only` names some.
+pub fn outlook(state: State, waiting: [Queued], only: Set<Text>? = none) -> Outlook {
   claim have_their_colors(state, result.shelves)
 
   demand = demand_of(state, waiting)
@@ -44,7 +53,8 @@ pub fn outlook(state: State, waiting: [Queued]) -> Outlook {
   for color in demand.colors {
     invariant have_their_colors(state, by_color)
 
-    glazes = state.glazes.all_with_key(it => it.color, color).to_list()
+    var glazes = state.glazes.all_with_key(it => it.color, color).to_list()
+    if only is some(names) { glazes.retain(((name, _)) => names.has(name)) }
     by_color[color] = glazes.map(((name, glaze)) => shelf_for(state, name, glaze.tiles, demand))
   }
 
@@ -78,9 +88,13 @@ fn workshop_yield(state: State, shape: Str) -> Yield {
 
 // Returns the pieces that a panel needs in each color that has no glaze batch yet.
 pub fn unglazed(panel: Panel) -> Map<Text, Counts> {
+  needs_in(panel, color => not panel.glazes.has(color))
+}
+
+fn needs_in(panel: Panel, is_wanted: fn(Str) -> Bool) -> Map<Text, Counts> {
   var colors = Map<Text, Counts>()
   for kind, line in panel.lines {
-    if panel.glazes.has(kind.color) { continue }
+    if not is_wanted(kind.color) { continue }
     colors.get_or_insert(kind.color, Map()).put(kind.shape, line.needed)
   }
 
@@ -94,7 +108,11 @@ pub fn settle(edit state: State) {
   claim state.panels_hold_on(old state)
 
   hand_out(edit state)
-  if let_go_of_short_glazes(edit state) { hand_out(edit state) }
+  var waiting = queue.in_order(state)
+  has_rushed = choose_for_rush_orders(edit state, waiting)
+  if has_rushed { waiting = queue.in_order(state) }
+  has_let_go = let_go_of_short_glazes(edit state, waiting)
+  if has_rushed or has_let_go { hand_out(edit state) }
 }
 
 // Chooses glaze batches for the colors that have none, and then shares out the spare pieces.
@@ -190,11 +208,7 @@ fn Outlook.promise(edit self, panel: Panel) -> Map<Text, Text> {
     (old @shelves).get(color) is some(of_color) and of_color.any(shelf => shelf.glaze == glaze)
   }
 
-  claim every color, of_color in @shelves {
-    (old @shelves).get(color) is some(earlier)
-      and earlier.size == of_color.size
-      and every at in 0..of_color.size { of_color[at].glaze == earlier[at].glaze }
-  }
+  claim @has_same_glazes(old self)
 
   var glazes = Map<Text, Text>()
   for color, wanted in unglazed(panel) {
@@ -228,13 +242,78 @@ fn give_glazes(edit state: State, id: Str, glazes: Map<Text, Text>) {
   state.panels.put(id, panel)
 }
 
-// Goes through the queue from the back, and returns whether any panel let go of a glaze batch.
-fn let_go_of_short_glazes(edit state: State) -> Bool {
+// Chooses again for the dated panels, leaving out what's promised to later dates that are free to
+// let go. Returns whether any panel was given a glaze batch.
+fn choose_for_rush_orders(edit state: State, waiting: [Queued]) -> Bool {
+  proved require every queued in waiting { state.is_open(queued.id) }
   claim state.only_moves_pieces(old state)
   claim state.new_glazes_match(old state)
   claim state.panels_hold_on(old state)
 
-  waiting = queue.in_order(state)
+  if waiting.all(queued => queued.panel.due is none or unglazed(queued.panel).is_empty()) {
+    return false
+  }
+
+  // The other glaze batches have just been tried with all of their promises, and would fail again.
+  left_out = loose_promises(state, waiting)
+  var ahead = outlook(state, waiting, only: Set.of(left_out.map(promise => promise.glaze)))
+  for promise in left_out { ahead.add_demand(promise, sign: -1) }
+
+  var restored = 0, has_chosen = false
+  for queued in waiting {
+    if queued.panel.due is none { break }
+    while restored < left_out.size and left_out[restored].deadline <= queued.panel.deadline() {
+      ahead.add_demand(left_out[restored], sign: 1)
+      restored += 1
+    }
+
+    glazes = ahead.promise(queued.panel)
+    if glazes.is_empty() { continue }
+    give_glazes(edit state, queued.id, glazes)
+    has_chosen = true
+  }
+
+  has_chosen
+}
+
+// What one panel is to get from one glaze batch.
+data Promise { deadline: Int, color: Text, glaze: Text, wanted: Counts }
+
+// Returns the promises that panels are free to let go of, in the queue's order.
+fn loose_promises(state: State, waiting: [Queued]) -> List<Promise> {
+  being_cut = colors_being_cut(state, waiting)
+  var promises = List<Promise>()
+  for at, Queued { panel, .. } in waiting {
+    loose = panel.loose_colors().difference(being_cut[at])
+    for color, wanted in needs_in(panel, color => loose.has(color)) {
+      promises.push(Promise {
+        deadline: panel.deadline(),
+        color,
+        glaze: panel.glazes[color],
+        wanted,
+      })
+    }
+  }
+
+  promises
+}
+
+fn Outlook.add_demand(edit self, promise: Promise, sign: Int) {
+  claim @has_same_glazes(old self)
+
+  at = @shelves[promise.color].find_where(shelf => shelf.glaze == promise.glaze)
+    else panic("a glaze batch that's promised has a shelf")
+  edit shelf = @shelves[promise.color][at]
+  for shape, pieces in promise.wanted { shelf.add_demand(shape, sign * pieces, @yields) }
+}
+
+// Goes through the queue from the back, and returns whether any panel let go of a glaze batch.
+fn let_go_of_short_glazes(edit state: State, waiting: [Queued]) -> Bool {
+  proved require every queued in waiting { state.is_open(queued.id) }
+  claim state.only_moves_pieces(old state)
+  claim state.new_glazes_match(old state)
+  claim state.panels_hold_on(old state)
+
   demand = demand_of(state, waiting)
   var short = short_shelves(state, demand), has_let_go = false
   if short.is_empty() { return false }

@@ -243,3 +243,104 @@ test "what an earlier date leaves goes first to a panel that it completes" {
     expect [earlier, nearer, whole].map(id => reserved(master, id)) == [10, 0, 10]
   })
 }
+
+// Returns each firing's tiles and panels.
+fn firings(master: TestClient) -> List<(Int, List<Text>)> {
+  json.decode<SeenNeeds>(master.get("/tile-needs").body).to_fire
+    .map(firing => (firing.tiles_needed, firing.panels))
+}
+
+// Two panels with no date take eight of green-1's ten tiles. Returns the master and their ids.
+fn before_a_rush_order() -> (TestClient, Text, Text) {
+  master = open_workshop_of_fours(green_tiles: 10)
+  small = add_panel(master, [("star", "green", 12)])
+  large = add_panel(master, [("star", "green", 16)])
+  expect with_glaze(master, [small, large]) == [small, large]
+  (master, small, large)
+}
+
+fn with_glaze(master: TestClient, panel_ids: [Text]) -> List<Text> {
+  panel_ids.filter(id => glaze_of(master, id) == `"green-1"`)
+}
+
+fn add_rush_order(master: TestClient, stars: Int = 20) -> Text {
+  add_panel(master, [("star", "green", stars)], due: "2027-03-10")
+}
+
+test "a rush order takes tiles that were promised to later work, from the back of the queue" {
+  with_server(() => {
+    (master, small, large) = before_a_rush_order()
+    if each(false, true) {
+      for id in [small, large] { _ = put_due(master, id, "2027-03-11") }
+    }
+
+    rush = add_rush_order(master)
+    expect with_glaze(master, [small, large, rush]) == [small, rush]
+    expect needs(master) == [("green-1", 10, 9, 0)] and firings(master) == [(5, [large])]
+  })
+}
+
+test "a panel that's waiting for tiles becomes a rush order when it's given a date" {
+  with_server(() => {
+    (master, small, large) = before_a_rush_order()
+    rush = add_panel(master, [("star", "green", 20)])
+    expect firings(master) == [(6, [rush])]
+    expect put_due(master, rush, "2027-03-10").text_at("kit.0.glaze") == "green-1"
+    expect with_glaze(master, [small, large, rush]) == [small, rush]
+  })
+}
+
+test "a rush order goes round the master's choice" {
+  with_server(() => {
+    (master, small, large) = before_a_rush_order()
+    insist_on(master, "green-1", [large])
+    rush = add_rush_order(master)
+    expect with_glaze(master, [small, large, rush]) == [large, rush]
+    expect firings(master) == [(4, [small])]
+  })
+}
+
+test "a rush order waits for panels that are the master's choice, or have the same date" {
+  with_server(() => {
+    (master, small, large) = before_a_rush_order()
+    if each(false, true) {
+      insist_on(master, "green-1", [small, large])
+    } else {
+      for id in [small, large] { _ = put_due(master, id, "2027-03-10") }
+    }
+
+    rush = add_rush_order(master)
+    expect with_glaze(master, [small, large, rush]) == [small, large]
+    expect firings(master) == [(6, [rush])]
+  })
+}
+
+test "nobody lets go for a rush order that the whole glaze batch couldn't cover" {
+  with_server(() => {
+    (master, small, large) = before_a_rush_order()
+    rush = add_rush_order(master, stars: 40)
+    expect with_glaze(master, [small, large, rush]) == [small, large]
+    expect firings(master) == [(12, [rush])]
+  })
+}
+
+test "a rush order waits for a panel that has pieces reserved or on the way" {
+  with_server(() => {
+    master = open_workshop_of_fours(green_tiles: 10)
+    started = add_panel(master, [("star", "green", 28)])
+    batch = claim_batch(hire(master, "amina", `{"skills":["star"],"max_batch_pieces":4}`))
+    if each(false, true) { _ = count(master, batch.text_at("id"), good: 4) }
+    rush = add_rush_order(master)
+    expect with_glaze(master, [started, rush]) == [started]
+  })
+}
+
+test "the same tiles aren't taken for two rush orders" {
+  with_server(() => {
+    (master, small, large) = before_a_rush_order()
+    rushes = List.filled_by(2, _ => add_rush_order(master, stars: 40))
+    _ = take_stock(master, "green-1", 12)
+    expect with_glaze(master, [small, large] + rushes) == [rushes[0]]
+    expect needs(master) == [("green-1", 12, 12, 0)]
+  })
+}

@@ -70,13 +70,17 @@ fn apply(edit state: State, id: Str, count: Count) {
 }
 
 // Takes pieces back from panels until there are `wanted` leftovers, or only setters have any. It
-// starts at the back of the queue, and comes to the panels that are on offer last.
+// starts at the back of the queue, and comes to the panels that are on offer last, from the latest
+// date and then the newest.
 fn free_up(edit state: State, lot: Lot, wanted: Int) {
   claim state.only_moves_pieces(old state)
   claim state.new_glazes_match(old state)
 
   kind = Kind { color: state.glaze(lot.glaze).color, shape: lot.shape }
-  offered = state.panels.all_with_key(it => it.status, Status.offered.name).keys()
+  var offered = state.panels.all_with_key(it => it.status, Status.offered.name).keys()
+  offered.sort_by_int(
+    id => state.panels.read(id, panel => panel.deadline()) else panic("it's listed")
+  )
   for id in (offered + queue.in_order(state).map(queued => queued.id)).reversed() {
     lacking = wanted - (state.leftovers.get(lot) else 0)
     if lacking <= 0 { return }

@@ -1,6 +1,7 @@
 import json
 import tasks
 import server/scenarios { TestClient }
+import ./scenes
 import ./scenes {
   add_glaze, add_panel, claim_batch, count, cut, glaze_of, hire, hire_cutter, id_of, open_workshop,
   hire_star_cutter, open_small_workshop, restart, status_of, take_stock, with_server,
@@ -193,5 +194,25 @@ test "a stocktake counts even if it changes nothing, but only for its own glaze 
     _ = take_stock(master, glaze, 33)
     expect master.put("/batches/{id}/count", `{"good":18,"unused_tiles":2}`).status() == 200
     expect green_tiles(master) == tiles
+  })
+}
+
+test "a lower count withdraws the offer with the latest date, and then the newest" {
+  with_server(() => {
+    master = scenes.open_workshop_of_fours()
+    older = add_panel(master, [("star", "green", 8)])
+    newer = add_panel(master, [("star", "green", 8)], due: "2027-03-10")
+    amina = hire_cutter(master, "amina", 10)
+    expect cut(amina, master, good: 12).int_at("tiles") == 3
+    second = cut(amina, master, good: 4)
+    expect second.int_at("tiles") == 2
+    expect [older, newer].all(id => status_of(master, id) == "offered")
+
+    due: Str? = each(none, "2027-03-11", "2027-03-10")
+    if due is some(day) { _ = scenes.put_due(master, older, day) }
+    expect master.put("/batches/{second.text_at("id")}/count", `{"good":1}`).status() == 200
+    (kept, withdrawn) = if due == "2027-03-10" { (older, newer) } else { (newer, older) }
+    expect status_of(master, kept) == "offered"
+    expect master.get("/panels/{withdrawn}").int_at("kit.0.reserved") == 5
   })
 }

@@ -293,7 +293,8 @@ pub fn Model.count(edit self, position: Int, count: SeenCount) -> Text? {
 
   if next.tiles_on(glaze) < 0 { return "tiles_in_use" }
 
-  for at in next.queue().reversed() + next.with_status("offered").reversed() {
+  offered = next.with_status("offered").sorted_by(at => (@panels[at].date(), at))
+  for at in next.queue().reversed() + offered.reversed() {
     i = next.panels[at].kit.find_where(line => line.glaze == glaze and line.shape == shape)
       else continue
     while next.left_over(glaze, shape) < 0 and next.panels[at].kit[i].reserved > 0 {

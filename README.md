@@ -57,6 +57,7 @@ call $master POST /workers/$id/payouts '{"amount_centimes":1300}'
 | | `PUT /panels/:id/due`, `DELETE /panels/:id/due` | `due`, such as `2027-03-15`, which `POST /panels` also takes |
 | | `PUT /batches/:id/count` | Replaces the whole count, so send any `unused_tiles` again |
 | | `GET /tile-needs`, `GET /pay` | |
+| | `GET /schedule` | The whole queue in order, with each panel's `ready_on` and `late`. `?from=` is a date, or else today in UTC |
 | | `POST /workers/:id/payouts` | `amount_centimes` |
 | | `POST /payouts/:id/void` | Its amount is owed again. It stays listed, with `voided_at` no longer null |
 | | `GET /workers`, `POST /workers` | `name`, `password`, `trades` |
@@ -64,9 +65,9 @@ call $master POST /workers/$id/payouts '{"amount_centimes":1300}'
 | | `POST /masters/:name/dismiss` | Shuts out a master who was added before the caller |
 
 `trades` has `skills` (a list of shapes), `starting_breakage_percent` (10), `max_batch_pieces` (200),
-`is_checker` and `is_setter`, and one that's left out gets its default. A list has `items` and
-`next`, and takes `?limit=` and `?cursor=`. An error has a code in `error`, and a `message`. A write
-that's sent again with the same `Idempotency-Key` header is done only once.
+`good_pieces_per_day` (200), `is_checker` and `is_setter`, and one that's left out gets its default.
+A list has `items` and `next`, and takes `?limit=` and `?cursor=`. An error has a code in `error`, and
+a `message`. A write that's sent again with the same `Idempotency-Key` header is done only once.
 
 ## How sure it is
 

@@ -17,6 +17,7 @@ import ./masters
 import ./motifs
 import ./panels
 import ./pay
+import ./schedule
 import ./shapes
 import ./state { database }
 import ./tile_needs
@@ -38,6 +39,7 @@ fn add_routes(edit router: http.Router<Text>) {
     panels.add_routes(edit group)
     batches.add_routes(edit group)
     tile_needs.add_routes(edit group)
+    schedule.add_routes(edit group)
   })
 }
 

@@ -67,7 +67,10 @@ fn set_up_crew(name: Str) -> Customer {
         setter,
         "POST PUT DELETE /* except /logout /password /login /panels/:id/take /panels/:id/give-back /panels/:id/finish",
       ),
-    ] + [cutter, checker, setter].map(worker => (worker, "GET /pay /tile-needs /workers")),
+    ]
+      + [cutter, checker, setter].map(
+        worker => (worker, "GET /pay /schedule /tile-needs /workers")
+      ),
   }
 }
 

@@ -3,7 +3,7 @@ import ./breakage
 import ./panel { Lot, Panel, Status }
 import ./state { State }
 
-pub data Queued { id: Text, panel: Panel }
+pub data Queued { id: Text, panel: Panel, is_held_up: Bool = false }
 
 // Returns the panels that lack pieces, by date, and then with the nearest to completion first. A
 // tie goes to the older one. Those that are held up for want of a glaze batch or its tiles come
@@ -35,7 +35,7 @@ pub fn in_order(state: State) -> List<Queued> {
       for (lot, pieces) in share { promised.get_or_insert(lot, 0) += pieces }
       ordered.push(queued)
     } else {
-      held_up.push(queued)
+      held_up.push(Queued { ..queued, is_held_up: true })
     }
   }
 

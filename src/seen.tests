@@ -41,3 +41,14 @@ pub data SeenNeed {
 
 pub data SeenFiring { color: Text, tiles_needed: Int, panels: List<Text> }
 pub data SeenNeeds is Json { glazes: List<SeenNeed>, to_fire: List<SeenFiring> }
+
+pub data SeenForecast {
+  id: Text,
+  due: Text?,
+  missing: Int,
+  held_up: Bool,
+  ready_on: Text?,
+  late: Bool,
+}
+
+pub data SeenSchedule is Json { panels: List<SeenForecast> }

@@ -15,6 +15,7 @@ pub data Shape { pieces_per_tile: PiecesPerTile, rate: Rate }
 
 pub type Skills = List<Name> where it.size <= 500
 pub type BatchLimit = Int where 1 <= it <= 100_000
+pub type Pace = Int where 0 <= it <= 100_000
 
 // One person may have several trades. Anyone with a skill is a cutter.
 pub data Trades {
@@ -23,6 +24,7 @@ pub data Trades {
   max_batch_pieces: BatchLimit = 200,
   is_checker: Bool = false,
   is_setter: Bool = false,
+  good_pieces_per_day: Pace = 200,  // only for the schedule
 }
 
 pub Trades is Json

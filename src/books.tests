@@ -8,7 +8,7 @@ import ./days { Color, DayOfMarch, Losses, Shape, Sketch, Step }
 import ./model { Hands, Model }
 import ./seen {
   SeenBatch, SeenCount, SeenGlaze, SeenLeftover, SeenLine, SeenNeeds, SeenPanel, SeenPay,
-  SeenPayout,
+  SeenPayout, SeenSchedule,
 }
 import ./scenes {
   add_glaze, add_master, claim_batch, delete_due, hire, id_of, log_in, put_due, put_shape,
@@ -37,15 +37,23 @@ data Payout { id: Text, cutter: Text, amount: Int, is_void: Bool = false }
 
 type Cutter { client: TestClient, hands: Hands }
 
-fn Cutter.new(master: TestClient, name: Str, skills: [Shape], breakage: Int, limit: Int) -> Cutter {
+fn Cutter.new(
+  master: TestClient,
+  name: Str,
+  skills: [Shape],
+  breakage: Int,
+  limit: Int,
+  pace: Int,
+) -> Cutter {
   names: List<Text> = skills.map(shape => Text(shape.name))
   trades = json.object()
     .put("skills", names)
     .put("starting_breakage_percent", breakage)
     .put("max_batch_pieces", limit)
+    .put("good_pieces_per_day", pace)
   client = hire(master, name, trades.finish())
   Cutter {
-    hands: Hands { id: id_of(client), skills: names, starting_breakage: breakage, limit },
+    hands: Hands { id: id_of(client), skills: names, starting_breakage: breakage, limit, pace },
     client,
   }
 }
@@ -74,9 +82,9 @@ fn Books.new() -> Books {
   books.set_terms(:kite, per_tile: 6, rate: 20)
   books.set_terms(:square, per_tile: 1, rate: 0)
   books.cutters = [
-    Cutter(master, "amina", Shape.all, breakage: 0, limit: 200),
-    Cutter(master, "badr", [:star, :kite], breakage: 40, limit: 200),
-    Cutter(master, "driss", [:kite, :square], breakage: 10, limit: 5),
+    Cutter(master, "amina", Shape.all, breakage: 0, limit: 200, pace: 5),
+    Cutter(master, "badr", [:star, :kite], breakage: 40, limit: 200, pace: 7),
+    Cutter(master, "driss", [:kite, :square], breakage: 10, limit: 5, pace: 3),
   ]
 
   books.fire(:green, 12)
@@ -361,6 +369,8 @@ fn Books.compare_with_model(self) {
   needs.glazes.sort_by(need => need.glaze[..])
   needs.to_fire.sort_by(firing => firing.color[..])
   expect needs == @model.tile_needs(Color.all.map(color => Text(color.name)))
+  expect json.decode<SeenSchedule>(@master.get("/schedule?from=2027-03-01").body).panels
+    == @model.schedule(@cutters.map(cutter => cutter.hands))
 }
 
 fn Books.audit_panel(self, panel: SeenPanel, leftovers: [SeenLeftover]) {

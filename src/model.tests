@@ -1,10 +1,12 @@
 // A slow, plain workshop, written from NOTES.md. It works out each figure afresh, and says exactly
 // what the server should do. It mustn't call the server's code, or one slip would change both.
+import time
 import ./seen {
-  SeenBatch, SeenCount, SeenFiring, SeenGlaze, SeenLine, SeenNeed, SeenNeeds, SeenPanel,
+  SeenBatch, SeenCount, SeenFiring, SeenForecast, SeenGlaze, SeenLine, SeenNeed, SeenNeeds,
+  SeenPanel,
 }
 
-pub data Hands { id: Text, skills: List<Text>, starting_breakage: Int, limit: Int }
+pub data Hands { id: Text, skills: List<Text>, starting_breakage: Int, limit: Int, pace: Int }
 
 data Job { batch: SeenBatch, count: SeenCount? = none, is_before_stocktake: Bool = false }
 
@@ -55,6 +57,11 @@ fn Model.dates(self) -> List<Text> { Set.of(@panels.map(panel => panel.date())).
 fn Model.queue(self) -> List<Int> { @dates().flat_map(date => @queue_on(date)) }
 
 fn Model.queue_on(self, date: Str) -> List<Int> {
+  (moving, stuck) = @moving_and_stuck(date)
+  moving + stuck
+}
+
+fn Model.moving_and_stuck(self, date: Str) -> (List<Int>, List<Int>) {
   earlier = @with_status("cutting").filter(at => @panels[at].date() < date)
   same_date = @with_status("cutting").filter(at => @panels[at].date() == date)
   var moving = List<Int>(), stuck = List<Int>()
@@ -68,7 +75,7 @@ fn Model.queue_on(self, date: Str) -> List<Int> {
     if is_stuck { stuck.push(at) } else { moving.push(at) }
   }
 
-  moving + stuck
+  (moving, stuck)
 }
 
 // With no cutter, this is the whole workshop's figure.
@@ -379,4 +386,46 @@ pub fn Model.tile_needs(self, colors: [Text]) -> SeenNeeds {
     glazes: glazes.filter(need => not need.panels.is_empty()),
     to_fire: to_fire.filter(firing => not firing.panels.is_empty()),
   }
+}
+
+// Returns the panel and the line of the gap that a cutter turns to. `gaps` is by panel and line.
+fn Model.next_gap(self, queue: [Int], gaps: [List<Int>], cutter: Hands) -> (Int, Int)? {
+  for at in queue {
+    lines = List
+      .filled_by(gaps[at].size, i => i)
+      .filter(i => gaps[at][i] > 0 and cutter.skills.has(@panels[at].kit[i].shape))
+    return (at, lines.sorted_by(i => (-gaps[at][i], i)).first() else continue)
+  }
+
+  none
+}
+
+// Works a piece at a time, from the first of March. The cutters are in the order they were hired.
+pub fn Model.schedule(self, cutters: [Hands]) -> List<SeenForecast> {
+  queue = @queue()
+  var gaps = @panels.map(panel => panel.kit.map(lacks)), ready = Map<Int, Text>()
+  var today = time.Date { year: 2027, month: 3, day: 1 }
+  for _ in 0..365 {
+    if ready.size == queue.size { break }
+    for cutter in cutters {
+      var working_on: (Int, Int)? = none
+      for _ in 0..cutter.pace {
+        (at, i) = working_on else @next_gap(queue, gaps, cutter) else break
+        gaps[at][i] -= 1
+        working_on = if gaps[at][i] > 0 { (at, i) } else { none }
+        if gaps[at].sum() == 0 { ready[at] = today.text() }
+      }
+    }
+
+    today = today.plus_days(1) else panic("there's a next day")
+  }
+
+  queue.map(at => SeenForecast {
+    id: @panels[at].id,
+    due: @panels[at].due,
+    missing: @panels[at].kit.sum(lacks),
+    held_up: @moving_and_stuck(@panels[at].date()).1.has(at),
+    ready_on: ready.get(at),
+    late: @panels[at].due is some(due) and (ready.get(at) else "never") > due,
+  })
 }

@@ -5,26 +5,45 @@ import ./state { State }
 
 pub data Queued { id: Text, panel: Panel, is_held_up: Bool = false }
 
+spec fn is_by_date(queue: [Queued]) -> Bool {
+  every later in 0..queue.size {
+    every earlier in 0..later {
+      queue[earlier].panel.deadline() <= queue[later].panel.deadline()
+    }
+  }
+}
+
 // Returns the panels that lack pieces, by date, and then with the nearest to completion first. A
 // tie goes to the older one. Those that are held up for want of a glaze batch or its tiles come
 // after the rest of their date.
 pub fn in_order(state: State) -> List<Queued> {
   claim every queued in result { state.is_open(queued.id) }
+  claim is_by_date(result)
 
   var ranked = List<((Int, Int), Queued)>()
   for (id, panel) in take state.panels
       .all_with_key(it => it.status, Status.cutting.name)
       .to_list() {
     invariant every entry in ranked { state.is_open(entry.1.id) }
+    invariant every entry in ranked { entry.0.0 == entry.1.panel.deadline() }
 
     ranked.push(((panel.deadline(), panel.missing()), Queued { id, panel }))
   }
 
   ranked.sort_by(entry => entry.0)
+  spec sorted = ranked
+  prove every later in 0..sorted.size {
+    every earlier in 0..later { sorted[earlier].0.0 <= sorted[later].0.0 }
+  }
 
   coming = pieces_coming(state)
   var promised = Map<Lot, Int>(), ordered = List<Queued>(), held_up = List<Queued>()
-  for (_, queued) in take ranked {
+  for at, (_, queued) in take ranked {
+    invariant is_by_date(ordered)
+    invariant at > 0 or (ordered.is_empty() and held_up.is_empty())
+    invariant every done in ordered { done.panel.deadline() <= sorted[at - 1].0.0 }
+    invariant every done in held_up { done.panel.deadline() == sorted[at - 1].0.0 }
+
     if held_up.first() is some(first) and first.panel.deadline() < queued.panel.deadline() {
       // Even a panel that's held up gets pieces before any later date does.
       for earlier in held_up { add_lacking(edit promised, earlier.panel) }

@@ -1,9 +1,10 @@
 # Pieces for the Mosaic
 
 An HTTP service that runs the piecework queue of one zellige workshop. The master enters panels as
-nested motifs. Cutters claim the batches that will finish a panel soonest, sized for their own
-breakage, and a checker counts the good pieces. Those are reserved for panels, and the rest are kept
-as leftovers for later ones. Setters are offered a panel once its whole kit exists.
+nested motifs, and may give each a date. Cutters claim batches for the earliest date, and within that
+for the panel that's nearest to completion, sized for their own breakage. A checker counts the good
+pieces. Those are reserved for panels, and the rest are kept as leftovers for later ones. Setters are
+offered a panel once its whole kit exists, and a schedule shows which dates will be missed.
 
 ## Running it
 
@@ -23,11 +24,12 @@ master=$(login master)
 call $master PUT /shapes/star '{"pieces_per_tile":4,"rate_centimes":50}'
 call $master POST /glazes '{"name":"green-1","color":"green","tiles":40}'
 call $master POST /motifs '{"name":"ring","design":{"pieces":[{"shape":"star","color":"green","count":8}]}}'
-panel=$(call $master POST /panels '{"title":"Fountain","design":{"motifs":[{"motif":"ring","count":3}]}}' | field id)
+panel=$(call $master POST /panels '{"title":"Fountain","due":"2027-03-15","design":{"motifs":[{"motif":"ring","count":3}]}}' | field id)
 call $master GET /tile-needs                                 # 24 stars will take 7 tiles
 
 id=$(call $master POST /workers '{"name":"amina","password":"a long password","trades":{"skills":["star"],"is_setter":true}}' | field id)
 amina=$(login amina)
+call $master GET '/schedule?from=2027-03-01'                 # ready that day, so it isn't late
 batch=$(call $amina POST /batches | field id)                # 28 stars to cut
 call $master POST /batches/$batch/count '{"good":26}'        # 24 are reserved, and 2 left over
 call $amina GET '/panels?status=offered'
@@ -101,6 +103,10 @@ returns, is only tested.
 - Planning never takes a piece from a panel, nor lets go of a glaze batch that the panel has pieces
   from or that the master chose. That it only gives one to a color that has none is checked on every
   call. A correction that takes back all of a color's pieces can leave the panel free to let go.
+- Giving, changing or clearing a date never takes a reserved piece from any panel.
+- In the queue, no panel comes before one with an earlier date. That it has every panel that lacks
+  pieces, that no date counts as the latest, and that a cutter gets the first gap in it that they
+  could cut, are only tested.
 - For a given breakage, the tiles worked out are the fewest that should give enough good pieces. A
   batch has at least one tile, no more than are on the shelf, and is over the cutter's limit only if
   one tile is. Estimating the breakage, and a batch's exact size, are only tested.
@@ -108,11 +114,15 @@ returns, is only tested.
   their pay makes no difference to a pay report that another worker asks for. The master's list of
   everyone's pay is only tested.
 
+**Checked at each change, but not proved**
+- No panel gains a spare piece while one with an earlier date lacks that shape from that glaze batch.
+  This leaves out an earlier panel that only got the glaze batch in the same change (see NOTES.md).
+
 **Only tested**
-- The queue's order, the size of a batch, the choice of glaze batch, which panels let go of one,
-  which panel gets a spare piece, what a correction takes back, and tile needs. Random days of work
-  are compared at every step with a plain model (src/model.tests) and with independent books
-  (src/books.tests).
+- The queue's order within a date, the size of a batch, the choice of glaze batch, also for a rush
+  order, which panels let go of one, which panel gets a spare piece, what a correction takes back,
+  tile needs and the schedule. Random days of work are compared at every step with a plain model
+  (src/model.tests) and with independent books (src/books.tests).
 - That no other route gives pay away. Other workers get the same replies whether or not a cutter
   has been paid, and other cutters and setters do whatever rate the cutter earned at. A checker sees
   each batch's rate and count, so they can add up earnings. Timing isn't compared.
@@ -120,9 +130,12 @@ returns, is only tested.
   the caller came later, and random starts and dismissals try it.
 - Who may use each route, races, crashes and retries.
 - Speed. test/full_workshop.stet runs the built server at its limits, and test/nearly_covered.stet
-  with 10,000 glaze batches that each fall a tile short of a panel. Leftovers have no limit, and a
-  change that plans for more than 2 s gets 422 and saves nothing. Measured by hand, with 300,000 rows
-  of leftovers in 1,500 used-up glaze batches, planning took 0.12 s while 475 of the largest panels
-  waited for that color, and 0.22 s if a panel let go, since glaze batches are then chosen twice.
-  But where each batch's leftovers more than covered all but the last of a panel's 200 shapes, about
-  300 waiting panels reached the limit. Expect half as many to reach it when a panel lets go.
+  with 10,000 glaze batches that each fall a tile short of a panel. test/dated_queue.stet gives a full
+  queue 500 dates. Measured by hand, with those dates and those glaze batches, a rush order took 0.53 s,
+  and the schedule took 0.09 s for 1,000 cutters.
+- Planning with many leftovers. They have no limit, and a change that plans for more than 2 s gets 422
+  and saves nothing. Measured by hand, with no dates and 300,000 rows of leftovers in 1,500 used-up
+  glaze batches, planning took 0.12 s while 475 of the largest panels waited for that color, and
+  0.22 s if a panel let go, since glaze batches are then chosen twice. But where each batch's
+  leftovers more than covered all but the last of a panel's 200 shapes, about 300 waiting panels
+  reached the limit. Expect half as many to reach it when a panel lets go or a rush order gets tiles.

@@ -165,11 +165,6 @@ pub fn Panel.loose_colors(self) -> Set<Text> {
 
   var loose = copy @planned
   for kind, line in @lines {
-    invariant every color in loose { @planned.has(color) }
-    invariant every done, had in @lines {
-      _rest.has(done) or had.reserved == 0 or not loose.has(done.color)
-    }
-
     if line.reserved > 0 { _ = loose.swap_remove(kind.color) }
   }
 

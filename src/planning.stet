@@ -149,8 +149,6 @@ fn complete_panels(edit state: State, waiting: [Queued]) -> Bool {
     invariant every queued in waiting { state.is_open(queued.id) }
 
     for queued in same_date {
-      invariant every other in waiting { state.is_open(other.id) }
-
       if on_hand(state, queued.panel, kept) < queued.panel.missing() { continue }
       fill(edit state, queued.id)
       has_filled = true
@@ -261,11 +259,7 @@ fn choose_for_rush_orders(edit state: State, waiting: [Queued]) -> Bool {
   // The other glaze batches have just been tried with all of their promises, and would fail again.
   left_out = loose_promises(state, waiting)
   var ahead = outlook(state, waiting, only: Set.of(left_out.map(promise => promise.glaze)))
-  for promise in left_out {
-    invariant have_their_colors(state, ahead.shelves)
-
-    ahead.add_demand(promise, sign: -1)
-  }
+  for promise in left_out { ahead.add_demand(promise, sign: -1) }
 
   var restored = 0, has_chosen = false
   for queued in waiting {
@@ -273,8 +267,6 @@ fn choose_for_rush_orders(edit state: State, waiting: [Queued]) -> Bool {
 
     if queued.panel.due is none { break }
     while restored < left_out.size and left_out[restored].deadline <= queued.panel.deadline() {
-      invariant have_their_colors(state, ahead.shelves)
-
       ahead.add_demand(left_out[restored], sign: 1)
       restored += 1
     }

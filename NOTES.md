@@ -2,17 +2,18 @@
 
 ## Open questions
 
-- **Should a rush order get its glaze batch before spare pieces are shared?** Here it's after, as the
-  ticket on due dates says. So in one change, spare pieces can go to a later panel, and a rush order
-  that had no glaze batch can then be given theirs. The later panel keeps the pieces.
+- **Should a setter lose their panel when the leftovers can't replace what's written off?** The ticket
+  on write-offs says that the rest are missing again, but rule 1 says that a setter's panel keeps its
+  pieces, and the ticket doesn't lift that. So that write-off gets 409 `too_few_leftovers`, and changes
+  nothing. The panel has to be given back first, and it's on offer until the master writes them off.
 
 ## What must always hold
 
 1. A setter is never offered a panel that lacks a piece, and a panel that they have keeps its
    pieces.
 2. All pieces of one color in a panel come from the same glaze batch.
-3. No piece is promised to two panels, and no accepted piece goes missing: each is reserved for one
-   panel, or is a leftover.
+3. No piece is promised to two panels, and no accepted piece goes missing: each is in just one place,
+   reserved for one panel, among the leftovers, or in a listed write-off.
 4. A cutter earns exactly the pieces accepted, surplus included, at the rate they claimed them at,
    and isn't paid twice for them.
 5. A panel's kit has exactly the pieces that its motifs add up to.
@@ -29,6 +30,7 @@
 13. A spare piece never goes to one panel while a panel with an earlier date lacks that shape from
     that glaze batch.
 14. Giving, changing or clearing a date never takes a reserved piece from any panel.
+15. A write-off never changes what any cutter has earned, or their breakage.
 
 ## Other rules
 
@@ -52,13 +54,16 @@ Glaze batches and leftovers
   cut, and is listed under `to_fire`.
 - Of those that can, the one that needs the least cutting wins, and then the one with the most spare
   tiles, and then the first by name.
-- Glaze batches are chosen at each count, and when the master changes a shape or a shelf, or enters,
-  cancels or reglazes a panel, or sets or clears its date. Claiming a batch doesn't choose any.
+- Glaze batches are chosen at each count and write-off, and when the master changes a shape or a
+  shelf, or enters, cancels or reglazes a panel, or sets or clears its date. Claiming a batch doesn't
+  choose any.
 - A panel is free to let go of a glaze batch if it has no piece of that color reserved or on the way,
   and the master didn't choose it. Expected pieces fall to panels in the queue's order.
 - Each time, once the spare pieces are shared out, each dated panel's colors that have no glaze batch
   are chosen for again, in the queue's order. This leaves out what's promised to later dates that
   were free to let go when the step began, both in what can cover it and in which one wins.
+- So spare pieces are shared before a rush order gets its glaze batch. In one change, they can go to a
+  later panel, and a rush order can then be given that glaze batch. The later panel keeps the pieces.
 - Then the queue is gone through once, from the back. A panel that's free to lets go of a glaze batch
   that tile needs would show as short, which is worked out afresh after each panel that lets go.
 - The pieces expected from a batch are rounded down, so a tiny one may put none on the way.
@@ -76,8 +81,15 @@ Glaze batches and leftovers
   smaller or an earlier one comes along.
 - Old glaze batches and their leftovers are kept for good, with no quota, and count toward the
   10,000. README.md gives the limit that this puts on planning.
-- Accepted pieces can't be written off. A setter's breakage can be made good by entering a small
-  panel and giving it the same glaze batch.
+
+Write-offs
+- The master, or the setter who has a panel, can write off 1 to 1,000,000 of its reserved pieces of
+  one shape and color. Other workers get 403.
+- Leftovers of that shape from its glaze batch replace them at once, as far as they go. The rest are
+  missing again, and are cut like any other gap. Nothing is taken from another panel.
+- A set or canceled panel gets 409 `not_open`, also from the setter who finished it. Otherwise, asking
+  for more than it has reserved gets 409 `not_reserved`, even of a shape or color that doesn't exist.
+- A write-off is final, and stays in the master's list, which has the oldest first.
 
 The queue
 - Earlier dates come first. Within a date, the panel with the fewest missing pieces comes first, and
@@ -113,7 +125,7 @@ Counts and pay
 - A count can't be more than the used tiles could give. Whatever isn't good counts as broken.
 - If the master lowers a count, the pieces come out of the leftovers, then the back of the queue, and
   then panels on offer, from the latest date and then the newest. It's refused if they'd have to come
-  from a setter.
+  from a setter or a write-off.
 - A correction moves the shelf by the change in unused tiles, and is refused if they're no longer
   there. But if the master has taken stock of that glaze batch since the batch was first counted, it
   leaves the shelf alone. Stocktakes from before they were recorded don't count.

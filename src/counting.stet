@@ -62,8 +62,10 @@ fn apply(edit state: State, id: Str, count: Count) {
   }
 
   if gain < 0 { free_up(edit state, batch.lot, -gain) }
-  left = Size.of((state.leftovers.get(batch.lot) else 0) + gain)
-    else fail error.conflict("Those pieces have gone to a setter.", code: "pieces_in_use")
+  left = Size.of((state.leftovers.get(batch.lot) else 0) + gain) else fail error.conflict(
+    "Those pieces have gone to a setter, or been written off.",
+    code: "pieces_in_use",
+  )
   if left == 0 { state.leftovers.remove(batch.lot) } else { state.leftovers.put(batch.lot, left) }
 
   planning.settle(edit state)

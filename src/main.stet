@@ -22,6 +22,7 @@ import ./shapes
 import ./state { database }
 import ./tile_needs
 import ./workers
+import ./write_offs
 
 fn add_routes(edit router: http.Router<Text>) {
   accounts.add_routes(edit router)
@@ -38,6 +39,7 @@ fn add_routes(edit router: http.Router<Text>) {
     glazes.add_routes(edit group)
     panels.add_routes(edit group)
     batches.add_routes(edit group)
+    write_offs.add_routes(edit group)
     tile_needs.add_routes(edit group)
     schedule.add_routes(edit group)
   })

@@ -69,7 +69,7 @@ fn set_up_crew(name: Str) -> Customer {
       ),
     ]
       + [cutter, checker, setter].map(
-        worker => (worker, "GET /pay /schedule /tile-needs /workers")
+        worker => (worker, "GET /pay /schedule /tile-needs /workers /write-offs")
       ),
   }
 }

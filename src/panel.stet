@@ -1,5 +1,5 @@
 // A panel, and the pieces that are reserved for it. Pieces only move between a panel and the
-// leftovers through `reserve` and `release`.
+// leftovers through `reserve`, `release` and `write_off`.
 import json { Json }
 import time
 import server/store
@@ -99,7 +99,7 @@ pub fn Panel.setter(self) -> Text? {
   if @stage is :setting(setter) | :set(setter) { setter } else { none }
 }
 
-pub type Refusal = not_offered | not_being_set | not_open
+pub type Refusal = not_offered | not_being_set | not_open | not_reserved
 
 pub fn Panel.start_setting(edit self, setter: Str) {
   if @status() is not :offered { fail Refusal.not_offered }
@@ -311,4 +311,19 @@ pub fn Panel.cancel(edit self, edit leftovers: Leftovers) {
   }
 
   @stage = :canceled
+}
+
+// Gives up reserved pieces for good, and replaces as many as the leftovers can. Returns the lot
+// that they were from.
+pub fn Panel.write_off(edit self, kind: Kind, count: Quantity, edit leftovers: Leftovers) -> Lot {
+  if @stage is not :open { fail Refusal.not_open }
+  line = @lines.get(kind) else fail Refusal.not_reserved
+  if count > line.reserved { fail Refusal.not_reserved }
+
+  lot = @lot_for(kind) else panic("a reserved piece has a glaze batch")
+  available = leftovers.get(lot) else 0
+  replaced = min(available, count)
+  @lines[kind] = Line { ..line, reserved: line.reserved - count + replaced }
+  if replaced == available { leftovers.remove(lot) } else { leftovers.put(lot, available - count) }
+  lot
 }

@@ -33,7 +33,7 @@ pub fn add_routes(edit router: http.Router<Text>) {
 data LineView { shape: Text, color: Text, glaze: Text?, needed: Int, reserved: Int }
 LineView is Json { writes_null = true }
 
-data PanelView {
+pub data PanelView {
   id: Text,
   title: Text,
   due: Day?,
@@ -43,7 +43,7 @@ data PanelView {
   kit: List<LineView>,
 }
 
-PanelView is Json { writes_null = true }
+pub PanelView is Json { writes_null = true }
 
 fn view(id: Str, panel: Panel) -> PanelView {
   kit = panel.lines.map((kind, line) => LineView {
@@ -65,7 +65,7 @@ fn view(id: Str, panel: Panel) -> PanelView {
   }
 }
 
-fn look_up(state: State, id: Str) -> PanelView { view(id, error.found(state.panels.get(id))) }
+pub fn look_up(state: State, id: Str) -> PanelView { view(id, error.found(state.panels.get(id))) }
 
 data Wanted is http.Query { status: Status? = none, cursor: Text = "", limit: PageSize = 50 }
 
@@ -106,11 +106,12 @@ fn create(master: Staff<Text>, request: Request, new: NewPanel) -> Response {
   })
 }
 
-fn conflict(refusal: Refusal) -> error.Error {
+pub fn conflict(refusal: Refusal) -> error.Error {
   match refusal {
     :not_offered => error.conflict("That panel isn't on offer.", code: "not_offered")
     :not_being_set => error.conflict("That panel isn't being set.", code: "not_being_set")
     :not_open => error.conflict("That panel is with a setter, set or canceled.", code: "not_open")
+    :not_reserved => error.conflict("The panel hasn't that many reserved.", code: "not_reserved")
   }
 }
 

@@ -103,9 +103,9 @@ pub inline fn setters_keep_panels(before: State, after: State, user_id: Str, rol
   })
 }
 
-// Whether, in each lot, the leftovers and the panels have gained just what the checkers accepted.
-// A panel's pieces count under its glaze batch for their color, so this also refuses a piece that
-// was taken from another glaze batch.
+// Whether, in each lot, the leftovers, the panels and the write-offs have gained just what the
+// checkers accepted. A panel's pieces count under its glaze batch for their color, so this also
+// refuses a piece that was taken from another glaze batch.
 pub fn pieces_add_up(before: State, after: State) -> Bool {
   var unexplained = Map<Lot, Int>()
   _ = after.leftovers.all_changes(before.leftovers, (lot, was, now) => {
@@ -116,6 +116,12 @@ pub fn pieces_add_up(before: State, after: State) -> Bool {
   _ = after.panels.all_changes(before.panels, (_, was, now) => {
     if was is some(panel) { add_reserved(edit unexplained, panel, -1) }
     if now is some(panel) { add_reserved(edit unexplained, panel, 1) }
+    true
+  })
+
+  _ = after.write_offs.all_changes(before.write_offs, (_, was, now) => {
+    if was is some(row) { unexplained.get_or_insert(row.lot, 0) -= row.pieces }
+    if now is some(row) { unexplained.get_or_insert(row.lot, 0) += row.pieces }
     true
   })
 

@@ -139,6 +139,11 @@ pub fn cut(cutter: TestClient, checker: TestClient, good: Int) -> Reply {
   reply
 }
 
+pub fn write_off(caller: TestClient, panel_id: Str, shape: Str, color: Str, pieces: Int) -> Reply {
+  form = json.object().put("shape", shape).put("color", color).put("pieces", pieces)
+  caller.post("/panels/{panel_id}/write-off", form.finish())
+}
+
 pub fn status_of(master: TestClient, panel_id: Str) -> Text {
   master.get("/panels/{panel_id}").text_at("status")
 }

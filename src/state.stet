@@ -107,6 +107,9 @@ pub BatchIndexes is store.Indexes<Text, Batch> {
   }
 }
 
+// Accepted pieces that broke while they were reserved for a panel.
+pub data WriteOff { panel: Text, lot: Lot, pieces: Quantity }
+
 // A cutter's running totals. Money is in centimes.
 pub data Ledger { pieces: Int = 0, earned: Int = 0, paid: Int = 0 }
 
@@ -130,6 +133,7 @@ pub type State {
   pub leftovers: Leftovers = store.Table(),
   pub ledgers: store.Table<Text, Ledger> = store.Table(),  // by cutter
   pub payouts: store.Table<Text, Payout, store.InMemory, PayoutIndexes> = store.Table(),
+  pub write_offs: store.Table<Text, WriteOff> = store.Table(),
 }
 
 pub State is store.Tables
@@ -161,9 +165,11 @@ pub spec fn State.new_glazes_match(self, was: State) -> Bool {
   }
 }
 
-// The pieces of a lot that are left over, or in a panel at any stage.
+// The pieces of a lot that are left over, in a panel at any stage, or written off.
 spec fn State.placed(self, lot: Lot) -> Int {
-  panel.left(@leftovers, lot) + @panels.sum(it => it.held_from(lot))
+  panel.left(@leftovers, lot)
+    + @panels.sum(it => it.held_from(lot))
+    + @write_offs.sum(it => if it.lot == lot { it.pieces } else { 0 })
 }
 
 spec fn State.accepted(self, lot: Lot) -> Int {

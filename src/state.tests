@@ -244,6 +244,29 @@ test "pieces aren't made up, lost or reserved twice" {
   })
 }
 
+// The fountain has its ten stars, and ten more are left over.
+fn sample_on_offer() -> State {
+  var state = sample()
+  state.panels.put("fountain", filled("green-1"))
+  state
+}
+
+// Three of the fountain's stars break, and leftovers replace them.
+fn break_three(
+  edit state: State,
+  listed: WriteOff = WriteOff { panel: "fountain", lot: stars, pieces: 3 },
+) {
+  state.leftovers.put(stars, 7)
+  state.write_offs.insert("chipped", listed)
+}
+
+test "a write-off lists just the pieces that are gone" {
+  (glaze, pieces) = (each("green-1", "green-2"), each(2, 3, 4))
+  listed = WriteOff { panel: "fountain", lot: Lot { ..stars, glaze }, pieces }
+  expect is_allowed_from(sample_on_offer(), "master", state => break_three(edit state, listed))
+    == (glaze == "green-1" and pieces == 3)
+}
+
 test "a panel's pieces come from its own glaze batch, which has their color" {
   glaze = each("green-1", "green-2")
   was_allowed = is_allowed("master", state => {

@@ -1,0 +1,50 @@
+// Pieces that break after they're counted are written off, at no cost to their cutter.
+import error
+import json { Json }
+import server/http { Request, Response, Staff }
+import server/verbs { Verbs }
+import ./kits { Kind, Quantity }
+import ./names { Name }
+import ./pages { Page, Paging }
+import ./panels
+import ./planning
+import ./state { database, State, WriteOff }
+
+pub fn add_routes(edit router: http.Router<Text>) {
+  router.read("GET /write-offs", list)
+  router.write("POST /panels/:id/write-off", create)
+}
+
+data WriteOffView is Json { panel: Text, shape: Text, glaze: Text, pieces: Int }
+
+fn view(write_off: WriteOff) -> WriteOffView {
+  WriteOff { panel, lot, pieces } = write_off
+  WriteOffView { panel, shape: lot.shape, glaze: lot.glaze, pieces }
+}
+
+fn list(_: Staff<Text>, request: Request, paging: Paging) -> Page<WriteOffView> {
+  database.read(request, state => {
+    pages.of(state.write_offs.all().page(paging.cursor, paging.limit, (_, row) => view(row)))
+  })
+}
+
+data Broken is Json { shape: Name, color: Name, pieces: Quantity }
+
+fn create(master: Staff<Text>, request: Request, id: Str, broken: Broken) -> Response {
+  database.write(request, master, (state, tx) => {
+    record(edit state, tx.new_id(), id, broken)
+    http.json_of(200, panels.look_up(state, id))
+  })
+}
+
+fn record(edit state: State, id: Str, panel_id: Str, broken: Broken) {
+  var panel = error.found(state.panels.get(panel_id))
+  kind = Kind { color: broken.color, shape: broken.shape }
+  lot = panel.write_off(kind, broken.pieces, edit state.leftovers) catch refusal {
+    fail panels.conflict(refusal)
+  }
+
+  state.panels.put(panel_id, panel)
+  state.write_offs.insert(id, WriteOff { panel: panel_id, lot, pieces: broken.pieces })
+  planning.settle(edit state)
+}

@@ -49,7 +49,7 @@ pub fn permit_setting(state: State, tx: Tx) {
   if not trades_of(state, tx.user_id).is_setter { fail error.forbidden(code: "not_a_setter") }
 }
 
-// The master can finish a panel or take it back for a setter who's away.
+// A panel is finished, given back or has pieces written off by its setter, or by the master.
 pub fn permit_handling(panel: Panel, tx: Tx) {
   if tx.role < master_role and panel.setter() != tx.user_id {
     fail error.forbidden(code: "not_your_panel")

@@ -65,7 +65,7 @@ fn set_up_crew(name: Str) -> Customer {
       (leaver, "GET POST PUT DELETE /* except /login /password /healthz"),
       (
         setter,
-        "POST PUT DELETE /* except /logout /password /login /panels/:id/take /panels/:id/give-back /panels/:id/finish",
+        "POST PUT DELETE /* except /logout /password /login /panels/:id/take /panels/:id/give-back /panels/:id/finish /panels/:id/write-off",
       ),
     ]
       + [cutter, checker, setter].map(

@@ -99,7 +99,7 @@ pub fn Panel.setter(self) -> Text? {
   if @stage is :setting(setter) | :set(setter) { setter } else { none }
 }
 
-pub type Refusal = not_offered | not_being_set | not_open | not_reserved
+pub type Refusal = not_offered | not_being_set | not_open | not_reserved | too_few_leftovers
 
 pub fn Panel.start_setting(edit self, setter: Str) {
   if @status() is not :offered { fail Refusal.not_offered }
@@ -316,13 +316,17 @@ pub fn Panel.cancel(edit self, edit leftovers: Leftovers) {
 // Gives up reserved pieces for good, and replaces as many as the leftovers can. Returns the lot
 // that they were from.
 pub fn Panel.write_off(edit self, kind: Kind, count: Quantity, edit leftovers: Leftovers) -> Lot {
-  if @stage is not :open { fail Refusal.not_open }
+  if @stage is :set(_) | :canceled { fail Refusal.not_open }
   line = @lines.get(kind) else fail Refusal.not_reserved
   if count > line.reserved { fail Refusal.not_reserved }
 
   lot = @lot_for(kind) else panic("a reserved piece has a glaze batch")
   available = leftovers.get(lot) else 0
   replaced = min(available, count)
+
+  // A setter's panel keeps its whole kit, so it has to be given back before it can lack a piece.
+  if @stage is :setting(_) and replaced < count { fail Refusal.too_few_leftovers }
+
   @lines[kind] = Line { ..line, reserved: line.reserved - count + replaced }
   if replaced == available { leftovers.remove(lot) } else { leftovers.put(lot, available - count) }
   lot

@@ -87,7 +87,8 @@ pub inline fn closed_panels_stay(before: State, after: State) -> Bool {
   after.panels.all_old_rows(before.panels, panel => panel.stage is not :set(_) | :canceled)
 }
 
-// The panel can be given back or finished, by its setter or the master, and that's all.
+// The panel can be given back or finished, by its setter or the master, and that's all. Pieces that
+// are written off and replaced at once leave it as it was.
 pub inline fn setters_keep_panels(before: State, after: State, user_id: Str, role: Int) -> Bool {
   after.panels.all_changes(before.panels, (_, was, now) => {
     taken = was else return true

@@ -1,8 +1,9 @@
 // Pieces that break after they're counted are written off, at no cost to their cutter.
 import error
 import json { Json }
-import server/http { Request, Response, Staff }
+import server/http { Request, Response, SignedIn, Staff }
 import server/verbs { Verbs }
+import ./access
 import ./kits { Kind, Quantity }
 import ./names { Name }
 import ./pages { Page, Paging }
@@ -30,8 +31,9 @@ fn list(_: Staff<Text>, request: Request, paging: Paging) -> Page<WriteOffView> 
 
 data Broken is Json { shape: Name, color: Name, pieces: Quantity }
 
-fn create(master: Staff<Text>, request: Request, id: Str, broken: Broken) -> Response {
-  database.write(request, master, (state, tx) => {
+fn create(caller: SignedIn<Text>, request: Request, id: Str, broken: Broken) -> Response {
+  database.write(request, caller, (state, tx) => {
+    access.permit_handling(error.found(state.panels.get(id)), tx)
     record(edit state, tx.new_id(), id, broken)
     http.json_of(200, panels.look_up(state, id))
   })

@@ -1,3 +1,4 @@
+import tasks
 import server/scenarios { Reply, TestClient }
 import ./scenes
 import ./scenes {
@@ -29,6 +30,8 @@ fn Workshop.standing(self) -> (Text, Int, Int) {
   left = if leftovers.int_at("items.size") == 0 { 0 } else { leftovers.int_at("items.0.pieces") }
   (panel.text_at("status"), panel.int_at("kit.0.reserved"), left)
 }
+
+fn Workshop.have_said(self, action: Str) -> Reply { @said.post("/panels/{@panel}/{action}", "") }
 
 fn Workshop.earned(self) -> Int { @master.get("/pay").int_at("items.0.earned_centimes") }
 
@@ -71,7 +74,83 @@ test "what the leftovers can't replace is cut again, and isn't the cutter's brea
   })
 }
 
-test "only an open panel's reserved pieces are written off" {
+test "a setter writes off pieces only while they have the panel" {
+  with_server(() => {
+    shop = Workshop()
+    expect shop.break_stars(shop.said, 1).status() == 403
+
+    setter = shop.have_said("take").text_at("setter")
+    expect shop.break_stars(shop.said, 3).text_at("setter") == setter
+    expect shop.standing() == ("setting", 8, 0)
+    for other in [shop.amina, hire(shop.master, "omar", `{"is_setter":true}`)] {
+      expect shop.break_stars(other, 1).status() == 403
+    }
+
+    expect shop.have_said("finish").status() == 200
+    for caller in [shop.master, shop.said] {
+      expect is_conflict(shop.break_stars(caller, 1), "not_open")
+    }
+
+    expect shop.lists([3]) and shop.earned() == 550
+  })
+}
+
+test "a setter's panel has to be given back if the leftovers can't make it whole again" {
+  with_server(() => {
+    shop = Workshop()
+    _ = shop.have_said("take")
+    for caller in [shop.said, shop.master] {
+      expect is_conflict(shop.break_stars(caller, 4), "too_few_leftovers")
+      expect is_conflict(shop.break_stars(caller, 9), "not_reserved")
+    }
+
+    expect shop.standing() == ("setting", 8, 3) and shop.lists([])
+
+    _ = shop.have_said("give-back")
+    expect shop.break_stars(shop.said, 4).status() == 403
+    expect shop.break_stars(shop.master, 4).status() == 200
+    expect shop.standing() == ("cutting", 7, 0) and shop.lists([4])
+  })
+}
+
+test "when a write-off races another use of the same pieces, only one of them gets them" {
+  with_server(() => {
+    shop = Workshop()
+    rival = each("write-off", "correction", "setter")
+    statuses = simulate(only: [], () => tasks.map_index(2, i => {
+      reply = match (i, rival) {
+        (1, "correction") => shop.master.put("/batches/{shop.batch}/count", `{"good":4}`)
+        (1, "setter") => shop.have_said("take")
+        else => shop.break_stars(shop.master, 6)
+      }
+
+      reply.status()
+    }))
+
+    expect statuses.sorted() == [200, 409]
+    if statuses[0] == 200 or rival == "write-off" {
+      expect shop.standing() == ("cutting", 5, 0) and shop.lists([6])
+    } else {
+      expect shop.standing()
+        == if rival == "setter" { ("setting", 8, 3) } else { ("cutting", 4, 0) }
+      expect shop.lists([])
+    }
+  })
+}
+
+test "whatever fails, a write-off that's sent again is made once" {
+  with_server(() => {
+    shop = Workshop()
+    master = shop.master.with_header("idempotency-key", "dropped")
+    reply = simulate(() => shop.break_stars(master, 2))
+    if reply.end is :status(200) { expect shop.lists([2]) }
+
+    expect shop.break_stars(master, 2).status() == 200
+    expect shop.standing() == ("offered", 8, 1) and shop.lists([2])
+  })
+}
+
+test "only reserved pieces are written off, and none from a canceled panel" {
   with_server(() => {
     shop = Workshop()
     for (shape, color, pieces) in [

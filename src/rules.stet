@@ -104,6 +104,35 @@ pub inline fn setters_keep_panels(before: State, after: State, user_id: Str, rol
   })
 }
 
+pub inline fn write_offs_stay(before: State, after: State) -> Bool {
+  after.write_offs.all_old_rows(before.write_offs, _ => false)
+}
+
+pub inline fn write_offs_are_permitted(
+  before: State,
+  after: State,
+  user_id: Str,
+  role: Int,
+) -> Bool {
+  after.write_offs.all_changes(before.write_offs, (_, _, now) => {
+    write_off = now else return true
+    panel = before.panels.get(write_off.panel) else return false
+    match panel.stage {
+      :open => role >= master_role
+      :setting(setter) => role >= master_role or user_id == setter
+      :set(_) | :canceled => false
+    }
+  })
+}
+
+// A cutter's breakage is worked out from their batches, and the starting figure in their trades.
+pub inline fn write_offs_spare_cutters(before: State, after: State) -> Bool {
+  after.write_offs.all_changes(before.write_offs, (_, _, _) => false)
+    or (touches_no_batch(before, after)
+      and after.ledgers.all_changes(before.ledgers, (_, _, _) => false)
+      and after.workers.all_changes(before.workers, (_, _, _) => false))
+}
+
 // Whether, in each lot, the leftovers, the panels and the write-offs have gained just what the
 // checkers accepted. A panel's pieces count under its glaze batch for their color, so this also
 // refuses a piece that was taken from another glaze batch.

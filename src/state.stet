@@ -258,6 +258,21 @@ pub State is saved_state.Stored {
     )
     proved require undisturbed
 
+    final = tx.keeps_rule("a write-off is final", rules.write_offs_stay(before, after))
+    proved require final
+
+    permitted = tx.keeps_rule(
+      "only the master or its setter writes off a panel's pieces",
+      rules.write_offs_are_permitted(before, after, tx.user_id, tx.role),
+    )
+    proved require permitted
+
+    blameless = tx.keeps_rule(
+      "a write-off leaves pay and breakage alone",
+      rules.write_offs_spare_cutters(before, after),
+    )
+    proved require blameless
+
     stocked =
       tx.keeps_rule("every tile is accounted for", rules.tiles_add_up(before, after, tx.role))
     proved require stocked

@@ -256,7 +256,7 @@ fn break_three(
   edit state: State,
   listed: WriteOff = WriteOff { panel: "fountain", lot: stars, pieces: 3 },
 ) {
-  state.leftovers.put(stars, 7)
+  _ = state.leftovers.update(stars, left => { left -= 3 })
   state.write_offs.insert("chipped", listed)
 }
 
@@ -265,6 +265,46 @@ test "a write-off lists just the pieces that are gone" {
   listed = WriteOff { panel: "fountain", lot: Lot { ..stars, glaze }, pieces }
   expect is_allowed_from(sample_on_offer(), "master", state => break_three(edit state, listed))
     == (glaze == "green-1" and pieces == 3)
+}
+
+test "a write-off is final, even if the pieces go back among the leftovers" {
+  var before = sample_on_offer()
+  break_three(edit before)
+  pieces = each(0, 2)
+  expect not is_allowed_from(before, "master", state => {
+    state.leftovers.put(stars, 10 - pieces)
+    match Quantity.of(pieces) {
+      none => state.write_offs.remove("chipped")
+      some(fewer) => _ = state.write_offs.update("chipped", row => { row.pieces = fewer })
+    }
+  })
+}
+
+test "only the master or its setter writes off a panel's pieces, and not once it's set" {
+  (user_id, stage) = (each("master", "omar", "said"), each("open", "setting", "set"))
+  var before = sample(), fountain = filled("green-1")
+  if stage != "open" { fountain.start_setting("omar") }
+  if stage == "set" { fountain.finish_setting() }
+  before.panels.put("fountain", fountain)
+  expect is_allowed_from(before, user_id, state => break_three(edit state))
+    == ((user_id, stage) is ("master", "open" | "setting") | ("omar", "setting"))
+}
+
+test "a write-off doesn't lower a count, or change a cutter's starting breakage" {
+  var before = sample_on_offer()
+  accept(edit before, "laila", 7)
+  (is_recount, is_written_off) = (each(false, true), each(false, true))
+  was_allowed = is_allowed_from(before, "master", state => {
+    if is_recount {
+      accept(edit state, "master", 4)
+    } else {
+      _ = state.workers.update("amina", worker => { worker.trades.starting_breakage_percent = 20 })
+    }
+
+    if is_written_off { break_three(edit state) }
+  })
+
+  expect was_allowed == not is_written_off
 }
 
 test "a panel's pieces come from its own glaze batch, which has their color" {

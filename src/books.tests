@@ -8,11 +8,11 @@ import ./days { Color, DayOfMarch, Losses, Shape, Sketch, Step }
 import ./model { Hands, Model }
 import ./seen {
   SeenBatch, SeenCount, SeenGlaze, SeenLeftover, SeenLine, SeenNeeds, SeenPanel, SeenPay,
-  SeenPayout, SeenSchedule,
+  SeenPayout, SeenSchedule, SeenWriteOff,
 }
 import ./scenes {
   add_glaze, add_master, claim_batch, delete_due, hire, id_of, log_in, put_due, put_shape,
-  with_server,
+  with_server, write_off,
 }
 
 data Items<T> { items: List<T> }
@@ -312,6 +312,33 @@ fn Books.put_down(edit self, id: Str, is_finished: Bool) {
   if is_finished { @taken[id].status = "set" } else { _ = @taken.swap_remove(id) }
 }
 
+// Usually picks a line that has pieces, so that the step isn't just refused. No other line loses a
+// piece by it.
+fn Books.write_off(edit self, panel_pick: Int, line_pick: Int, pieces: Int, is_by_setter: Bool) {
+  before = @list<SeenPanel>("/panels")
+  stocked = before.filter(panel => panel.kit.any(line => line.reserved > 0))
+  panel = nth(if stocked.is_empty() or panel_pick == 7 { before } else { stocked }, panel_pick)
+  lines = panel.kit.filter(line => line.reserved > 0)
+  broken = nth(if lines.is_empty() or line_pick == 7 { panel.kit } else { lines }, line_pick)
+
+  caller = if is_by_setter { @setter } else { @master }
+  reply = write_off(caller, panel.id, broken.shape, broken.color, pieces)
+  if is_by_setter and not @taken.has(panel.id) {
+    expect reply.status() == 403
+  } else if @model.write_off(panel.id, broken.shape, broken.color, pieces) is some(code) {
+    expect reply.status() == 409 and reply.text_at("error") == code
+  } else {
+    expect json.decode<SeenPanel>(reply.body) == @model.panels.first_where(it => it.id == panel.id)
+  }
+
+  for at, now in @list<SeenPanel>("/panels") {
+    for line in before[at].kit {
+      lost = if now.id == panel.id and line == broken { pieces } else { 0 }
+      expect held(now, line) >= line.reserved - lost
+    }
+  }
+}
+
 fn Books.run(edit self, step: Step) {
   @now += 1
   match step {
@@ -336,6 +363,7 @@ fn Books.run(edit self, step: Step) {
     :take_panel(panel) => @take_panel(@panel_id(panel, "offered"))
     :give_back(panel) => @put_down(@panel_id(panel, "setting"), is_finished: false)
     :finish(panel) => @put_down(@panel_id(panel, "setting"), is_finished: true)
+    :write_off(panel, line, pieces, is_by_setter) => @write_off(panel, line, pieces, is_by_setter)
     :replace_master => {
       successor = add_master("master-{@now}")
       expect successor.post("/masters/{@master.name}/dismiss", "").status() == 204
@@ -364,6 +392,8 @@ fn Books.compare_with_model(self) {
     expect @list<SeenPanel>("/panels?status={status}")
       == @model.panels.filter(panel => panel.status == status)
   }
+
+  expect @list<SeenWriteOff>("/write-offs") == @model.write_offs
 
   var needs = json.decode<SeenNeeds>(@master.get("/tile-needs").body)
   needs.glazes.sort_by(need => need.glaze[..])
@@ -406,6 +436,10 @@ fn Books.audit_pieces(self, panels: [SeenPanel], leftovers: [SeenLeftover]) {
 
   for left in leftovers {
     unplaced.get_or_insert((left.glaze, left.shape), 0) -= left.pieces
+  }
+
+  for gone in @list<SeenWriteOff>("/write-offs") {
+    unplaced.get_or_insert((gone.glaze, gone.shape), 0) -= gone.pieces
   }
 
   for line in panels.flat_map(panel => panel.kit) {
@@ -452,14 +486,17 @@ fn Books.audit_waste(self, before: [SeenPanel]) {
 }
 
 // A panel has the glaze batch that the master chose. Otherwise it has any that it had pieces from,
-// unless a correction has taken those back.
-fn Books.audit_glazes(self, before: [SeenPanel], step: Step) {
+// unless a correction has taken those back, or they've all been written off.
+fn Books.audit_glazes(self, before: [SeenPanel], step: Step, broken: [SeenWriteOff]) {
   for at, panel in @list<SeenPanel>("/panels").first_items(before.size) {
     for i, line in panel.kit {
       had = before[at].kit[i]
+      lost = broken
+        .filter(row => row.panel == panel.id and row.glaze == had.glaze and row.shape == had.shape)
+        .sum(row => row.pieces)
       if @chosen.get((panel.id, line.color)) is some(glaze) {
         expect line.glaze == glaze
-      } else if had.reserved > 0 and step is not :recount(_, _) {
+      } else if had.reserved > lost and step is not :recount(_, _) {
         expect line.glaze == had.glaze
       }
     }
@@ -504,10 +541,11 @@ fn run_day(steps: [Step]) {
     var books = Books()
     for step in steps {
       before = books.list<SeenPanel>("/panels")
+      written_off = books.model.write_offs.size
       books.run(step)
       books.audit()
       books.audit_waste(before)
-      books.audit_glazes(before, step)
+      books.audit_glazes(before, step, books.model.write_offs[written_off..])
       books.compare_with_model()
     }
 
@@ -555,4 +593,10 @@ test "the books and the model agree when panels have dates" (seed: sim.Seed) wit
 test "the books and the model agree when rush orders take tiles" (seed: sim.Seed) with scenarios {
   set_time_limit(5m)
   run_day(days.rushed_day(seed))
+}
+
+test "the books and the model agree when pieces are written off" (seed: sim.Seed) with scenarios {
+  set_time_limit(5m)
+  steps = days.clumsy_day(seed)
+  run_day(if each(false, true) { days.dated_day(seed, steps) } else { steps })
 }

@@ -35,6 +35,7 @@ pub type Step =
   | take_panel(panel: Pick)
   | give_back(panel: Pick)
   | finish(panel: Pick)
+  | write_off(panel: Pick, line: Pick, pieces: Few, is_by_setter: Bool)
   | replace_master
   | crash
 
@@ -126,8 +127,28 @@ pub fn rushed_day(seed: Int) -> List<Step> {
   })
 }
 
+// Pieces keep breaking, in the store and at the setting table, while the shelves run low.
+pub fn clumsy_day(seed: Int) -> List<Step> {
+  var rng = random.new(u64(seed))
+  List.filled_by(40, _ => match rng.below(20) {
+    0..=5 => Step.check_work(pick(edit rng), any_losses(edit rng))
+    6..=11 => any_write_off(edit rng)
+    12..=13 => Step.take_panel(pick(edit rng))
+    14 => Step.recount(pick(edit rng), Losses { broken: pick(edit rng), unused_tiles: 0 })
+    15 => Step.enter(any_sketch(edit rng))
+    16 => Step.stocktake(pick(edit rng), pick(edit rng))
+    17 => Step.fire(any_color(edit rng), few(edit rng))
+    else => any_step(edit rng)
+  })
+}
+
+fn any_write_off(edit rng: Rng) -> Step {
+  pieces = if rng.chance(0.7) { rng.between(1, 3) } else { few(edit rng) }
+  :write_off(pick(edit rng), pick(edit rng), pieces, rng.chance(0.25))
+}
+
 fn any_step(edit rng: Rng) -> Step {
-  match rng.below(103) {
+  match rng.below(109) {
     0..=3 => :set_terms(any_shape(edit rng), few(edit rng), few(edit rng))
     4..=11 => :fire(any_color(edit rng), few(edit rng))
     12..=16 => :stocktake(pick(edit rng), seldom(edit rng))
@@ -143,7 +164,8 @@ fn any_step(edit rng: Rng) -> Step {
     94..=95 => :give_back(pick(edit rng))
     96..=98 => :finish(pick(edit rng))
     99..=100 => :void_payout(pick(edit rng))
-    101 => :replace_master
+    101..=106 => any_write_off(edit rng)
+    107 => :replace_master
     else => :crash
   }
 }

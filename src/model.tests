@@ -3,7 +3,7 @@
 import time
 import ./seen {
   SeenBatch, SeenCount, SeenFiring, SeenForecast, SeenGlaze, SeenLine, SeenNeed, SeenNeeds,
-  SeenPanel,
+  SeenPanel, SeenWriteOff,
 }
 
 pub data Hands { id: Text, skills: List<Text>, starting_breakage: Int, limit: Int, pace: Int }
@@ -15,6 +15,7 @@ pub type Model {
   glazes: Map<Text, SeenGlaze> = Map(),
   pub readonly panels: List<SeenPanel> = [],  // from the oldest
   jobs: List<Job> = [],
+  pub readonly write_offs: List<SeenWriteOff> = [],
   masters_choices: Set<(Int, Text)> = Set(),  // a panel's position, and a color
 }
 
@@ -41,6 +42,7 @@ fn in_lot(lines: [SeenLine], glaze: Text?, shape: Str) -> List<SeenLine> {
 fn Model.left_over(self, glaze: Text?, shape: Str) -> Int {
   @jobs_in(glaze, shape).sum(job => job.count?.good else 0)
     - in_lot(@panels.flat_map(panel => panel.kit), glaze, shape).sum(line => line.reserved)
+    - @write_offs.filter(row => row.glaze == glaze and row.shape == shape).sum(row => row.pieces)
 }
 
 fn Model.coming(self, glaze: Text?, shape: Str) -> Int {
@@ -356,6 +358,38 @@ pub fn Model.move_panel(edit self, id: Str, from: Str, to: Str) -> Int {
   if panel.status != from { return 409 }
   panel.status = to
   200
+}
+
+// Returns the error's code if it's refused.
+pub fn Model.write_off(edit self, id: Str, shape: Text, color: Str, pieces: Int) -> Text? {
+  at = @position(id)
+  if @panels[at].status is "set" | "canceled" { return "not_open" }
+  i = @panels[at].kit.find_where(line => line.shape == shape and line.color == color)
+    else return "not_reserved"
+  SeenLine { glaze, reserved, .. } = @panels[at].kit[i]
+  if reserved < pieces { return "not_reserved" }
+
+  var next = copy self
+  next.write_offs.push(SeenWriteOff {
+    panel: id,
+    shape,
+    glaze: glaze else panic("it has pieces"),
+    pieces,
+  })
+
+  next.panels[at].kit[i].reserved -= pieces
+  while next.left_over(glaze, shape) > 0 and next.panels[at].kit[i].reserved < reserved {
+    next.panels[at].kit[i].reserved += 1
+  }
+
+  if next.panels[at].kit.sum(lacks) > 0 {
+    if @panels[at].status == "setting" { return "too_few_leftovers" }
+    next.panels[at].status = "cutting"
+  }
+
+  next.settle()
+  self = next
+  none
 }
 
 fn Model.queued_with(self, is_wanted: fn(SeenLine) -> Bool) -> List<Text> {

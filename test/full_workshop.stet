@@ -48,6 +48,32 @@ fn add_largest_motif(master: web.Client) {
   }
 }
 
+data Progress is Json { missing: Int }
+data WriteOff { panel: Text, pieces: Int }
+data WriteOffs is Json { items: List<WriteOff> }
+
+// Has a million pieces cut for a panel that takes the queue's last place, and writes them all off.
+fn write_off_a_million(master: web.Client) {
+  part = largest_panel().design.pieces[0]
+  form = json.encode(NewPanel { title: "t", design: Design { pieces: [part] } })
+  id = master.post_json<Saved>("/panels", form).id
+  cutter = log_in("amina")
+  while master.get_json<Progress>("/panels/{id}").missing > 0 {
+    workshop.accept(master, cutter.post_json<Claimed>("/batches", json.object().finish()))
+  }
+
+  // The other panels have had every spare piece, so nothing replaces these.
+  broken = json.object().put("shape", part.shape).put("color", part.color).put("pieces", 1_000_000)
+  if master.post_json<Progress>("/panels/{id}/write-off", broken.finish()).missing != 1_000_000 {
+    panic("the pieces should all be missing again")
+  }
+
+  if master.get_json<WriteOffs>("/write-offs").items
+      != [WriteOff { panel: id, pieces: 1_000_000 }] {
+    panic("the write-off isn't listed")
+  }
+}
+
 fn expect_conflict(client: web.Client, path: Url, form: json.Whole) {
   sent = client.send(path, web.Request { method: "POST", body: :json(form) })
   if sent.status() != 409 { panic("a limit wasn't kept") }
@@ -102,5 +128,7 @@ fn main() {
   server = start()
   owed = master.get_json<Pay>("/workers/{cutter}/pay").owed_centimes
   if owed != 99_999_000_000 { panic("the pay is wrong after a restart") }
+
+  write_off_a_million(master)
   if exec.stop(server, :term, 10s) is not :exited(0) { panic("the server didn't stop cleanly") }
 }

@@ -316,18 +316,42 @@ pub fn Panel.cancel(edit self, edit leftovers: Leftovers) {
 // Gives up reserved pieces for good, and replaces as many as the leftovers can. Returns the lot
 // that they were from.
 pub fn Panel.write_off(edit self, kind: Kind, count: Quantity, edit leftovers: Leftovers) -> Lot {
+  spec spare = if (old self).lot_for(kind) is some(source) {
+    left(old leftovers, source)
+  } else {
+    0
+  }
+
+  claim fails
+    == (old @stage is :set(_) | :canceled
+      or count > (old self).held(kind)
+      or (old @stage is :setting(_) and count > spare))
+  claim if succeeds {
+    result == @lot_for(kind)
+      and (every other: Kind {
+        @held(other)
+          == (old self).held(other) - if other == kind { max(count - spare, 0) } else { 0 }
+      })
+      and every lot: Lot {
+        @held_from(lot) + left(leftovers, lot) + (if lot == result { count } else { 0 })
+          == (old self).held_from(lot) + left(old leftovers, lot)
+      }
+  }
+
+  claim old @stage is :open or identical(self, old self)
+
   if @stage is :set(_) | :canceled { fail Refusal.not_open }
   line = @lines.get(kind) else fail Refusal.not_reserved
   if count > line.reserved { fail Refusal.not_reserved }
 
   lot = @lot_for(kind) else panic("a reserved piece has a glaze batch")
   available = leftovers.get(lot) else 0
-  replaced = min(available, count)
+  if count > available {
+    // A setter's panel keeps its whole kit, so it has to be given back before it can lack a piece.
+    if @stage is :setting(_) { fail Refusal.too_few_leftovers }
+    @lines[kind] = Line { ..line, reserved: line.reserved - count + available }
+  }
 
-  // A setter's panel keeps its whole kit, so it has to be given back before it can lack a piece.
-  if @stage is :setting(_) and replaced < count { fail Refusal.too_few_leftovers }
-
-  @lines[kind] = Line { ..line, reserved: line.reserved - count + replaced }
-  if replaced == available { leftovers.remove(lot) } else { leftovers.put(lot, available - count) }
+  if count >= available { leftovers.remove(lot) } else { leftovers.put(lot, available - count) }
   lot
 }

@@ -40,6 +40,19 @@ fn create(caller: SignedIn<Text>, request: Request, id: Str, broken: Broken) -> 
 }
 
 fn record(edit state: State, id: Str, panel_id: Str, broken: Broken) {
+  // Nothing is taken from another panel.
+  claim every other: Text {
+    if other != panel_id and (old state).panels.row(other) is some(earlier) {
+      state.panels.row(other) is some(now) and now.holds_on(earlier)
+    }
+  }
+
+  // A setter's panel is left as it was.
+  claim every any_id: Text {
+    (old state).is_open(any_id)
+      or identical(state.panels.row(any_id), (old state).panels.row(any_id))
+  }
+
   var panel = error.found(state.panels.get(panel_id))
   kind = Kind { color: broken.color, shape: broken.shape }
   lot = panel.write_off(kind, broken.pieces, edit state.leftovers) catch refusal {

@@ -4,7 +4,8 @@ An HTTP service that runs the piecework queue of one zellige workshop. The maste
 nested motifs, and may give each a date. Cutters claim batches for the earliest date, and within that
 for the panel that's nearest to completion, sized for their own breakage. A checker counts the good
 pieces. Those are reserved for panels, and the rest are kept as leftovers for later ones. Setters are
-offered a panel once its whole kit exists, and a schedule shows which dates will be missed.
+offered a panel once its whole kit exists, and a schedule shows which dates will be missed. Pieces
+that break after they're counted are written off, at no cost to their cutter.
 
 ## Running it
 
@@ -34,6 +35,7 @@ batch=$(call $amina POST /batches | field id)                # 28 stars to cut
 call $master POST /batches/$batch/count '{"good":26}'        # 24 are reserved, and 2 left over
 call $amina GET '/panels?status=offered'
 call $amina POST /panels/$panel/take
+call $amina POST /panels/$panel/write-off '{"shape":"star","color":"green","pieces":1}'
 call $master GET /pay                                        # 26 pieces, 1300 centimes
 call $master POST /workers/$id/payouts '{"amount_centimes":1300}'
 ```
@@ -52,6 +54,7 @@ call $master POST /workers/$id/payouts '{"amount_centimes":1300}'
 | Checker or master | `GET /batches/uncounted`, `/batches/:id` | |
 | | `POST /batches/:id/count` | `good`, and any `unused_tiles` that came back whole |
 | Setter | `POST /panels/:id/take`, `/panels/:id/give-back`, `/panels/:id/finish` | The master can do the last two for them |
+| | `POST /panels/:id/write-off` | `shape`, `color`, `pieces`. A setter's panel takes only what leftovers can replace. The master can also do it for an open one |
 | Master | `PUT /shapes/:name` | `pieces_per_tile`, `rate_centimes` |
 | | `POST /glazes`, `PUT /glazes/:name/tiles` | `name`, `color`, `tiles`, or just `tiles` for a stocktake |
 | | `POST /motifs`, `POST /panels` | `name` or `title`, and a `design` of `pieces` and `motifs` |
@@ -59,6 +62,7 @@ call $master POST /workers/$id/payouts '{"amount_centimes":1300}'
 | | `PUT /panels/:id/due`, `DELETE /panels/:id/due` | `due`, such as `2027-03-15`, which `POST /panels` also takes |
 | | `PUT /batches/:id/count` | Replaces the whole count, so send any `unused_tiles` again |
 | | `GET /tile-needs`, `GET /pay` | |
+| | `GET /write-offs` | Each one's `panel`, `shape`, `glaze` and `pieces`, oldest first |
 | | `GET /schedule` | The whole queue in order, with each panel's `ready_on` and `late`. `?from=` is a date, or else today in UTC |
 | | `POST /workers/:id/payouts` | `amount_centimes` |
 | | `POST /payouts/:id/void` | Its amount is owed again. It stays listed, with `voided_at` no longer null |
@@ -76,9 +80,13 @@ a `message`. A write that's sent again with the same `Idempotency-Key` header is
 **Proved for every route,** including any that's added. These are also checked at each change. They
 say what a change may save, so they don't look again at older rows, and that a valid request is
 accepted is only tested.
-- Every accepted piece is in just one panel or among the leftovers, under its own glaze batch. So a
-  panel's pieces of one color all come from the one glaze batch that it has for that color, and it's
-  only ever given a batch of that color.
+- Every accepted piece is in just one panel, among the leftovers or in a write-off, under its own
+  glaze batch. So a panel's pieces of one color all come from the one glaze batch that it has for that
+  color, and it's only ever given a batch of that color.
+- A write-off is never changed or removed. Only the master or a panel's setter records one for it, and
+  never once it's set or canceled. A change that records one alters no cutter's pay, batches or
+  trades, which are all that their breakage is worked out from. That it names the panel that the
+  pieces came from, and that the list shows every one, oldest first, are only tested.
 - A new motif or panel has exactly the pieces that its stored design adds up to. Motifs, designs and
   a panel's needs never change. That the stored design is the one that was sent is only tested.
 - A panel that a setter has can be given back or finished, by them or the master, and nothing else
@@ -100,9 +108,13 @@ returns, is only tested.
   nor canceled. A setter only ever has a whole kit. Listing panels by status is only tested.
 - Canceling a panel or releasing a color turns all of those pieces into leftovers of their own glaze
   batch, and is refused only if the panel is with a setter, set or canceled.
+- A write-off takes exactly the pieces asked for, and the panel is left short of just those that the
+  leftovers can't replace. It's refused only if the panel is set or canceled, hasn't that many
+  reserved, or is with a setter and would be left short. No other panel loses a piece by it.
 - Planning never takes a piece from a panel, nor lets go of a glaze batch that the panel has pieces
   from or that the master chose. That it only gives one to a color that has none is checked on every
-  call. A correction that takes back all of a color's pieces can leave the panel free to let go.
+  call. A correction or a write-off that takes all of a color's pieces can leave the panel free to
+  let go.
 - Giving, changing or clearing a date never takes a reserved piece from any panel.
 - In the queue, no panel comes before one with an earlier date. That it has every panel that lacks
   pieces, that no date counts as the latest, and that a cutter gets the first gap in it that they
@@ -132,7 +144,7 @@ returns, is only tested.
 - Speed. test/full_workshop.stet runs the built server at its limits, and test/nearly_covered.stet
   with 10,000 glaze batches that each fall a tile short of a panel. test/dated_queue.stet gives a full
   queue 500 dates. Measured by hand, with those dates and those glaze batches, a rush order took 0.53 s,
-  and the schedule took 0.09 s for 1,000 cutters.
+  writing off a million pieces took 0.31 s, and the schedule took 0.09 s for 1,000 cutters.
 - Planning with many leftovers. They have no limit, and a change that plans for more than 2 s gets 422
   and saves nothing. Measured by hand, with no dates and 300,000 rows of leftovers in 1,500 used-up
   glaze batches, planning took 0.12 s while 475 of the largest panels waited for that color, and

@@ -77,58 +77,65 @@ a `message`. A write that's sent again with the same `Idempotency-Key` header is
 
 ## How sure it is
 
-**Proved for every route,** including any that's added. These are also checked at each change. They
-say what a change may save, so they don't look again at older rows, and that a valid request is
-accepted is only tested.
+Here, *planning* is choosing glaze batches for panels and sharing out spare pieces. The *queue* is the
+panels that lack pieces, and a *shelf* is a glaze batch's uncut tiles.
+
+**Proved for every route,** including any that's added, and also checked at each change. These rules
+limit what a change may save. They don't recheck older data, and that a valid request is accepted is
+only tested.
 - Every accepted piece is in just one panel, among the leftovers or in a write-off, under its own
-  glaze batch. So a panel's pieces of one color all come from the one glaze batch that it has for that
-  color, and it's only ever given a batch of that color.
+  glaze batch. A panel's pieces of one color all come from one glaze batch, which is of that color.
 - A write-off is never changed or removed. Only the master or a panel's setter records one for it, and
-  never once it's set or canceled. A change that records one alters no cutter's pay, batches or
-  trades, which are all that their breakage is worked out from. That it names the panel that the
-  pieces came from, and that the list shows every one, oldest first, are only tested.
+  never once it's set or canceled. That it names the panel that the pieces came from, and that the
+  list shows every one, oldest first, are only tested.
+- A write-off changes no cutter's pay, nor the batches and trades that their breakage comes from.
 - A new motif or panel has exactly the pieces that its stored design adds up to. Motifs, designs and
   a panel's needs never change. That the stored design is the one that was sent is only tested.
 - A panel that a setter has can be given back or finished, by them or the master, and nothing else
   about it changes. A set or canceled panel never changes.
-- A shelf loses exactly the tiles that are handed out, and gains those that come back unused. The
-  exception is a change by the master that touches no batch, which is recorded as a stocktake if it
-  alters a shelf. Correcting a batch that was first counted before a stocktake leaves the shelf
-  alone. That only firings and stocktakes use the exception, and that a stocktake which finds the
-  same number is recorded too, is only tested. A count is never more than its tiles could give.
-- A cutter's earnings follow the pieces accepted exactly, at the rate that the shape had when the
-  batch was claimed, and no payout is more than what's owed.
-- What a cutter has been paid follows their payouts that aren't void, exactly. A payout is never
+- When a batch is claimed, counted or corrected, its shelf loses exactly the tiles handed out, and
+  gains those that come back unused. But a correction leaves the shelf alone if there's been a
+  stocktake since the first count.
+- Only the master can change a shelf in any other way, and that's recorded as a stocktake. That no
+  other route of theirs does so, and that a stocktake which finds the same number is recorded too,
+  are only tested.
+- A count is never more than its tiles could give.
+- A cutter earns for exactly the pieces accepted, at the rate that the shape had when the batch was
+  claimed. No payout is more than what's owed when it's made.
+- What a cutter has been paid is exactly the sum of their payouts that aren't void. A payout is never
   removed, and changes only by being voided, once, by the master.
 - A cutter claims only shapes they're skilled in, and nobody counts their own batch.
 
-**Proved of the code that decides.** That the handlers pass it the right values, and send what it
-returns, is only tested.
+**Proved of the code that decides.** That each route passes it the right values, and sends what it
+returns, is only tested. A route can also refuse for reasons of its own: who's asking, bad input, or
+planning that takes too long (see the end of this page).
 - A panel's status is `offered` exactly when every piece is reserved for it and it's neither taken
   nor canceled. A setter only ever has a whole kit. Listing panels by status is only tested.
-- Canceling a panel or releasing a color turns all of those pieces into leftovers of their own glaze
-  batch, and is refused only if the panel is with a setter, set or canceled.
+- Canceling a panel turns all of its pieces into leftovers of their own glaze batch. Moving a color
+  to another glaze batch does the same for that color. Either is refused only if the panel is with a
+  setter, set or canceled.
 - A write-off takes exactly the pieces asked for, and the panel is left short of just those that the
   leftovers can't replace. It's refused only if the panel is set or canceled, hasn't that many
   reserved, or is with a setter and would be left short. No other panel loses a piece by it.
-- Planning never takes a piece from a panel, nor lets go of a glaze batch that the panel has pieces
-  from or that the master chose. That it only gives one to a color that has none is checked on every
-  call. A correction or a write-off that takes all of a color's pieces can leave the panel free to
-  let go.
+- Planning never takes a piece from a panel, nor a glaze batch that the master chose or that the panel
+  still has pieces from. That it gives a glaze batch only to a color that has none is checked on every
+  call.
 - Giving, changing or clearing a date never takes a reserved piece from any panel.
-- In the queue, no panel comes before one with an earlier date. That it has every panel that lacks
-  pieces, that no date counts as the latest, and that a cutter gets the first gap in it that they
-  could cut, are only tested.
+- The queue is sorted by date. Which of two dates counts as the earlier, with no date as the latest,
+  is only tested. It's also only tested that the queue has every panel that lacks pieces, and that a
+  cutter gets the first gap in it that they could cut.
 - For a given breakage, the tiles worked out are the fewest that should give enough good pieces. A
   batch has at least one tile, no more than are on the shelf, and is over the cutter's limit only if
   one tile is. Estimating the breakage, and a batch's exact size, are only tested.
-- A cutter's pay report shows their ledger. Only they and the master get it or their payouts, and
-  their pay makes no difference to a pay report that another worker asks for. The master's list of
-  everyone's pay is only tested.
+- A cutter's pay report shows their own totals: pieces accepted, earned, paid and owed. Only they and
+  the master get it or their payouts, and their pay makes no difference to a report that another
+  worker asks for. That every payout is listed, and the master's list of everyone's pay, are only
+  tested.
 
 **Checked at each change, but not proved**
 - No panel gains a spare piece while one with an earlier date lacks that shape from that glaze batch.
   This leaves out an earlier panel that only got the glaze batch in the same change (see NOTES.md).
+  It compares dates as the queue does.
 
 **Only tested**
 - The queue's order within a date, the size of a batch, the choice of glaze batch, also for a rush

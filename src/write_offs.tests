@@ -113,6 +113,42 @@ test "a setter's panel has to be given back if the leftovers can't make it whole
   })
 }
 
+test "a setter's panel goes back to the queue if the leftovers can't make it whole again" {
+  with_server(() => {
+    shop = Workshop()
+    omar = hire(shop.master, "omar", `{"is_setter":true}`)
+    _ = shop.have_said("take")
+    caller = each(shop.said, shop.master)
+    expect is_conflict(shop.break_stars(caller, 9), "not_reserved")
+    expect shop.standing() == ("setting", 8, 3) and shop.lists([])
+
+    reply = shop.break_stars(caller, 4)
+    expect reply.status() == 200 and reply.json_at("setter") == "null"
+    expect shop.standing() == ("cutting", 7, 0) and shop.lists([4])
+    expect is_conflict(omar.post("/panels/{shop.panel}/take", ""), "not_offered")
+    expect shop.break_stars(shop.said, 1).status() == 403
+
+    expect cut(shop.amina, shop.master, good: 4).int_at("tiles") == 1
+    expect shop.standing() == ("offered", 8, 3)
+  })
+}
+
+test "a panel that's sent back is planned for like any other, in the same change" {
+  with_server(() => {
+    shop = Workshop(green_tiles: 3)
+    _ = add_glaze(shop.master, "green-2", "green", 3)
+    canceled = add_panel(shop.master, [("star", "green", 8)])
+    expect cut(shop.amina, shop.master, good: 8).text_at("glaze") == "green-2"
+    _ = shop.master.post("/panels/{canceled}/cancel", "")
+    _ = shop.have_said("take")
+    _ = shop.break_stars(shop.said, 3)
+
+    reply = shop.break_stars(shop.said, 8)
+    expect reply.status() == 200 and reply.json_at("setter") == "null"
+    expect reply.text_at("kit.0.glaze") == "green-2" and shop.standing() == ("offered", 8, 0)
+  })
+}
+
 test "when a write-off races another use of the same pieces, only one of them gets them" {
   with_server(() => {
     shop = Workshop()

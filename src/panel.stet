@@ -322,10 +322,8 @@ pub fn Panel.write_off(edit self, kind: Kind, count: Quantity, edit leftovers: L
     0
   }
 
-  claim fails
-    == (old @stage is :set(_) | :canceled
-      or count > (old self).held(kind)
-      or (old @stage is :setting(_) and count > spare))
+  // Until a panel is set, its broken pieces can always come off the books, whoever has it.
+  claim fails == (old @stage is :set(_) | :canceled or count > (old self).held(kind))
   claim if succeeds {
     result == @lot_for(kind)
       and (every other: Kind {
@@ -338,7 +336,8 @@ pub fn Panel.write_off(edit self, kind: Kind, count: Quantity, edit leftovers: L
       }
   }
 
-  claim old @stage is :open or identical(self, old self)
+  // A setter keeps the panel exactly when the leftovers replace them all.
+  claim if succeeds and count > spare { @stage is :open } else { identical(self, old self) }
 
   if @stage is :set(_) | :canceled { fail Refusal.not_open }
   line = @lines.get(kind) else fail Refusal.not_reserved

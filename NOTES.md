@@ -2,15 +2,12 @@
 
 ## Open questions
 
-- **Should a setter lose their panel when the leftovers can't replace what's written off?** The ticket
-  on write-offs says that the rest are missing again, but rule 1 says that a setter's panel keeps its
-  pieces, and the ticket doesn't lift that. So that write-off gets 409 `too_few_leftovers`, and changes
-  nothing. The panel has to be given back first, and it's on offer until the master writes them off.
+None.
 
 ## What must always hold
 
-1. A setter is never offered a panel that lacks a piece, and a panel that they have keeps its
-   pieces.
+1. A setter is never offered, and never has, a panel that lacks a piece. A panel that they have may
+   be given back, finished, or sent back by a write-off, and nothing else about it changes.
 2. All pieces of one color in a panel come from the same glaze batch.
 3. No piece is promised to two panels, and no accepted piece goes missing: each is in just one place,
    reserved for one panel, among the leftovers, or in a listed write-off.
@@ -87,6 +84,9 @@ Write-offs
   one shape and color. Other workers get 403.
 - Leftovers of that shape from its glaze batch replace them at once, as far as they go. The rest are
   missing again, and are cut like any other gap. Nothing is taken from another panel.
+- If the leftovers replace them all, a setter keeps the panel. Otherwise it leaves its setter in the
+  same change, and is planned for like any other open panel. So if it lets go of its glaze batch, and
+  another's leftovers make it whole, it's on offer again at once.
 - A set or canceled panel gets 409 `not_open`, also from the setter who finished it. Otherwise, asking
   for more than it has reserved gets 409 `not_reserved`, even of a shape or color that doesn't exist.
 - A write-off is final, and stays in the master's list, which has the oldest first.

@@ -54,7 +54,7 @@ call $master POST /workers/$id/payouts '{"amount_centimes":1300}'
 | Checker or master | `GET /batches/uncounted`, `/batches/:id` | |
 | | `POST /batches/:id/count` | `good`, and any `unused_tiles` that came back whole |
 | Setter | `POST /panels/:id/take`, `/panels/:id/give-back`, `/panels/:id/finish` | The master can do the last two for them |
-| | `POST /panels/:id/write-off` | `shape`, `color`, `pieces`. A setter's panel takes only what leftovers can replace. The master can also do it for an open one |
+| | `POST /panels/:id/write-off` | `shape`, `color`, `pieces`. The panel leaves its setter unless leftovers replace them all. The master can also do it for an open one |
 | Master | `PUT /shapes/:name` | `pieces_per_tile`, `rate_centimes` |
 | | `POST /glazes`, `PUT /glazes/:name/tiles` | `name`, `color`, `tiles`, or just `tiles` for a stocktake |
 | | `POST /motifs`, `POST /panels` | `name` or `title`, and a `design` of `pieces` and `motifs` |
@@ -91,8 +91,10 @@ only tested.
 - A write-off changes no cutter's pay, nor the batches and trades that their breakage comes from.
 - A new motif or panel has exactly the pieces that its stored design adds up to. Motifs, designs and
   a panel's needs never change. That the stored design is the one that was sent is only tested.
-- A panel that a setter has can be given back or finished, by them or the master, and nothing else
-  about it changes. A set or canceled panel never changes.
+- A panel that a setter has can be given back, finished, or sent back by a write-off that the
+  leftovers can't replace, and only by them or the master. One that's sent back is open again, with
+  the same title and date. Otherwise nothing else about it changes. A set or canceled panel never
+  changes.
 - When a batch is claimed, counted or corrected, its shelf loses exactly the tiles handed out, and
   gains those that come back unused. But a correction leaves the shelf alone if there's been a
   stocktake since the first count.
@@ -115,8 +117,9 @@ planning that takes too long (see the end of this page).
   to another glaze batch does the same for that color. Either is refused only if the panel is with a
   setter, set or canceled.
 - A write-off takes exactly the pieces asked for, and the panel is left short of just those that the
-  leftovers can't replace. It's refused only if the panel is set or canceled, hasn't that many
-  reserved, or is with a setter and would be left short. No other panel loses a piece by it.
+  leftovers can't replace. It's refused only if the panel is set or canceled, or hasn't that many
+  reserved. A setter keeps the panel exactly when it isn't left short. No other panel loses a piece
+  by it.
 - Planning never takes a piece from a panel, nor a glaze batch that the master chose or that the panel
   still has pieces from. That it gives a glaze batch only to a color that has none is checked on every
   call.

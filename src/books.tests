@@ -321,6 +321,9 @@ fn Books.write_off(edit self, panel_pick: Int, line_pick: Int, pieces: Int, is_b
   lines = panel.kit.filter(line => line.reserved > 0)
   broken = nth(if lines.is_empty() or line_pick == 7 { panel.kit } else { lines }, line_pick)
 
+  spare = @list<SeenLeftover>("/leftovers")
+    .filter(left => left.glaze == broken.glaze and left.shape == broken.shape)
+    .sum(left => left.pieces)
   caller = if is_by_setter { @setter } else { @master }
   reply = write_off(caller, panel.id, broken.shape, broken.color, pieces)
   if is_by_setter and not @taken.has(panel.id) {
@@ -329,6 +332,7 @@ fn Books.write_off(edit self, panel_pick: Int, line_pick: Int, pieces: Int, is_b
     expect reply.status() == 409 and reply.text_at("error") == code
   } else {
     expect json.decode<SeenPanel>(reply.body) == @model.panels.first_where(it => it.id == panel.id)
+    if pieces > spare { _ = @taken.swap_remove(panel.id) }
   }
 
   for at, now in @list<SeenPanel>("/panels") {

@@ -382,11 +382,7 @@ pub fn Model.write_off(edit self, id: Str, shape: Text, color: Str, pieces: Int)
     next.panels[at].kit[i].reserved += 1
   }
 
-  if next.panels[at].kit.sum(lacks) > 0 {
-    if @panels[at].status == "setting" { return "too_few_leftovers" }
-    next.panels[at].status = "cutting"
-  }
-
+  if next.panels[at].kit.sum(lacks) > 0 { next.panels[at].status = "cutting" }
   next.settle()
   self = next
   none

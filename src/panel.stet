@@ -99,7 +99,7 @@ pub fn Panel.setter(self) -> Text? {
   if @stage is :setting(setter) | :set(setter) { setter } else { none }
 }
 
-pub type Refusal = not_offered | not_being_set | not_open | not_reserved | too_few_leftovers
+pub type Refusal = not_offered | not_being_set | not_open | not_reserved
 
 pub fn Panel.start_setting(edit self, setter: Str) {
   if @status() is not :offered { fail Refusal.not_offered }
@@ -313,8 +313,8 @@ pub fn Panel.cancel(edit self, edit leftovers: Leftovers) {
   @stage = :canceled
 }
 
-// Gives up reserved pieces for good, and replaces as many as the leftovers can. Returns the lot
-// that they were from.
+// Gives up reserved pieces for good, and replaces as many as the leftovers can. A panel that's left
+// short leaves its setter. Returns the lot that the pieces were from.
 pub fn Panel.write_off(edit self, kind: Kind, count: Quantity, edit leftovers: Leftovers) -> Lot {
   spec spare = if (old self).lot_for(kind) is some(source) {
     left(old leftovers, source)
@@ -346,8 +346,7 @@ pub fn Panel.write_off(edit self, kind: Kind, count: Quantity, edit leftovers: L
   lot = @lot_for(kind) else panic("a reserved piece has a glaze batch")
   available = leftovers.get(lot) else 0
   if count > available {
-    // A setter's panel keeps its whole kit, so it has to be given back before it can lack a piece.
-    if @stage is :setting(_) { fail Refusal.too_few_leftovers }
+    @stage = :open  // A setter only ever has a whole kit.
     @lines[kind] = Line { ..line, reserved: line.reserved - count + available }
   }
 

@@ -112,10 +112,6 @@ pub fn conflict(refusal: Refusal) -> error.Error {
     :not_being_set => error.conflict("That panel isn't being set.", code: "not_being_set")
     :not_open => error.conflict("That panel is with a setter, set or canceled.", code: "not_open")
     :not_reserved => error.conflict("The panel hasn't that many reserved.", code: "not_reserved")
-    :too_few_leftovers => error.conflict(
-      "The leftovers can't replace them all. Give the panel back, and the master can write them off.",
-      code: "too_few_leftovers",
-    )
   }
 }
 

@@ -87,20 +87,33 @@ pub inline fn closed_panels_stay(before: State, after: State) -> Bool {
   after.panels.all_old_rows(before.panels, panel => panel.stage is not :set(_) | :canceled)
 }
 
-// The panel can be given back or finished, by its setter or the master, and that's all. Pieces that
-// are written off and replaced at once leave it as it was.
+// The panel can be given back, finished or sent back, by its setter or the master, and that's all.
+// Pieces that are written off and replaced at once leave it as it was. One that's sent back is
+// planned for in the same change, so it may have other pieces and glaze batches by the end.
 pub inline fn setters_keep_panels(before: State, after: State, user_id: Str, role: Int) -> Bool {
-  after.panels.all_changes(before.panels, (_, was, now) => {
+  after.panels.all_changes(before.panels, (id, was, now) => {
     taken = was else return true
     :setting(setter) = taken.stage else return true
     panel = now else return false
     (user_id == setter or role >= master_role)
-      and (panel.stage is :open or (panel.stage is :set(finisher) and finisher == setter))
       and panel.title == taken.title
-      and panel.lines == taken.lines
-      and panel.glazes == taken.glazes
-      and panel.planned == taken.planned
       and panel.due == taken.due
+      and if is_sent_back(before, after, id) {
+        panel.stage is :open
+      } else {
+        (panel.stage is :open or (panel.stage is :set(finisher) and finisher == setter))
+          and panel.lines == taken.lines
+          and panel.glazes == taken.glazes
+          and panel.planned == taken.planned
+      }
+  })
+}
+
+// Whether this change writes off more of the panel's pieces than the leftovers could replace.
+inline fn is_sent_back(before: State, after: State, panel_id: Text) -> Bool {
+  not after.write_offs.all_changes(before.write_offs, (_, _, now) => {
+    write_off = now else return true
+    write_off.panel != panel_id or write_off.pieces <= (before.leftovers.get(write_off.lot) else 0)
   })
 }
 

@@ -253,7 +253,7 @@ pub State is saved_state.Stored {
     proved require closed
 
     undisturbed = tx.keeps_rule(
-      "a setter's panel keeps its pieces",
+      "a setter's panel is only given back, finished or sent back by a write-off",
       rules.setters_keep_panels(before, after, tx.user_id, tx.role),
     )
     proved require undisturbed

@@ -399,6 +399,23 @@ test "a setter's panel isn't emptied, swapped or handed to another setter" {
   })
 }
 
+test "a setter's panel is sent back only by its own write-off that the leftovers can't replace" {
+  (spare, listed_for, is_dated) = (each(2, 3), each("fountain", "wall"), each(false, true))
+  var before = sample_being_set()
+  before.panels.insert("wall", ten_stars("green-2"))
+  before.leftovers.put(stars, spare)
+  was_allowed = is_allowed_from(before, "master", state => {
+    var fountain = state.panel("fountain")
+    fountain.give_back()
+    fountain.release(star, 3, edit state.leftovers)
+    if is_dated { fountain.set_due(in_march(15)) }
+    state.panels.put("fountain", fountain)
+    break_three(edit state, WriteOff { panel: listed_for, lot: stars, pieces: 3 })
+  })
+
+  expect was_allowed == (spare == 2 and listed_for == "fountain" and not is_dated)
+}
+
 test "a setter's panel doesn't get a date" {
   expect not is_allowed_from(sample_being_set(), "master", state => {
     var fountain = filled("green-1")

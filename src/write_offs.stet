@@ -47,10 +47,11 @@ fn record(edit state: State, id: Str, panel_id: Str, broken: Broken) {
     }
   }
 
-  // A setter's panel is left as it was.
-  claim every any_id: Text {
-    (old state).is_open(any_id)
-      or identical(state.panels.row(any_id), (old state).panels.row(any_id))
+  // No other setter's panel changes.
+  claim every other: Text {
+    other == panel_id
+      or (old state).is_open(other)
+      or identical(state.panels.row(other), (old state).panels.row(other))
   }
 
   var panel = error.found(state.panels.get(panel_id))

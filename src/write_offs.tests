@@ -95,24 +95,6 @@ test "a setter writes off pieces only while they have the panel" {
   })
 }
 
-test "a setter's panel has to be given back if the leftovers can't make it whole again" {
-  with_server(() => {
-    shop = Workshop()
-    _ = shop.have_said("take")
-    for caller in [shop.said, shop.master] {
-      expect is_conflict(shop.break_stars(caller, 4), "too_few_leftovers")
-      expect is_conflict(shop.break_stars(caller, 9), "not_reserved")
-    }
-
-    expect shop.standing() == ("setting", 8, 3) and shop.lists([])
-
-    _ = shop.have_said("give-back")
-    expect shop.break_stars(shop.said, 4).status() == 403
-    expect shop.break_stars(shop.master, 4).status() == 200
-    expect shop.standing() == ("cutting", 7, 0) and shop.lists([4])
-  })
-}
-
 test "a setter's panel goes back to the queue if the leftovers can't make it whole again" {
   with_server(() => {
     shop = Workshop()
@@ -163,13 +145,17 @@ test "when a write-off races another use of the same pieces, only one of them ge
       reply.status()
     }))
 
-    expect statuses.sorted() == [200, 409]
+    // A setter who got there first loses the panel again.
+    expect if rival == "setter" {
+      statuses == [200, 200] or statuses == [200, 409]
+    } else {
+      statuses.sorted() == [200, 409]
+    }
+
     if statuses[0] == 200 or rival == "write-off" {
       expect shop.standing() == ("cutting", 5, 0) and shop.lists([6])
     } else {
-      expect shop.standing()
-        == if rival == "setter" { ("setting", 8, 3) } else { ("cutting", 4, 0) }
-      expect shop.lists([])
+      expect shop.standing() == ("cutting", 4, 0) and shop.lists([])
     }
   })
 }

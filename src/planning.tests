@@ -1,9 +1,10 @@
 import json
+import time
 import server/scenarios { TestClient }
 import ./scenes {
   add_glaze, add_panel, cut, glaze_of, hire_cutter, log_in, open_workshop, put_shape, status_of,
   claim_batch, count, hire, hire_star_cutter, insist_on, open_small_workshop, restart, take_stock,
-  open_workshop_of_fours, put_due, with_server,
+  open_workshop_of_fours, put_due, with_server, write_off,
 }
 import ./seen { SeenNeeds }
 
@@ -342,5 +343,72 @@ test "the same tiles aren't taken for two rush orders" {
     _ = take_stock(master, "green-1", 12)
     expect with_glaze(master, [small, large] + rushes) == [rushes[0]]
     expect needs(master) == [("green-1", 12, 12, 0)]
+  })
+}
+
+fn add_eight_stars(master: TestClient, due: Str? = none) -> Text {
+  add_panel(master, [("star", "green", 8)], due)
+}
+
+test "a dated panel whose shelf is found empty takes later work's tiles at once" {
+  with_server(() => {
+    master = open_small_workshop(green_tiles: 3)
+    dated = add_eight_stars(master, due: "2027-03-01")
+    _ = add_glaze(master, "green-2", "green", 3)
+    later = add_eight_stars(master)
+    is_masters_choice = each(false, true)
+    if is_masters_choice { insist_on(master, "green-2", [later]) }
+
+    _ = take_stock(master, "green-1", 0)
+    (served, waiting) = if is_masters_choice { (later, dated) } else { (dated, later) }
+    expect glaze_of(master, served) == `"green-2"` and glaze_of(master, waiting) == "null"
+    expect firings(master) == [(3, [waiting])]
+  })
+}
+
+test "a dated panel whose pieces are all written off takes later work's tiles at once" {
+  with_server(() => {
+    master = open_small_workshop(green_tiles: 3)
+    dated = add_eight_stars(master, due: "2027-03-01")
+    _ = cut(hire_star_cutter(master), master, good: 8)
+    _ = add_glaze(master, "green-2", "green", 3)
+    later = add_eight_stars(master)
+
+    expect write_off(master, dated, "star", "green", 8).text_at("kit.0.glaze") == "green-2"
+    expect firings(master) == [(3, [later])]
+  })
+}
+
+fn days_after_march_first(days: Int) -> Text {
+  (time.Date { year: 2027, month: 3, day: 1 }.plus_days(days) else panic("that's a date")).text()
+}
+
+test "when a rush order joins a full queue, only the latest date is left without tiles" {
+  set_time_limit(5m)
+  with_server(() => {
+    master = open_small_workshop(green_tiles: 3)
+    for number in 2..=499 { _ = add_glaze(master, "green-{number}", "green", 3) }
+    panels = List.filled_by(499, at => add_eight_stars(master, days_after_march_first(at + 1)))
+    expect firings(master).is_empty()
+
+    _ = add_eight_stars(master, due: "2027-03-01")
+    expect firings(master) == [(3, [panels[498]])]
+    expect needs(master).size == 499 and needs(master).all(need => need.2 == 3)
+  })
+}
+
+test "a panel that loses its glaze batch takes tiles that nobody wants before it takes another's" {
+  with_server(() => {
+    master = open_small_workshop(green_tiles: 10)
+    first = add_panel(master, [("star", "green", 28)], due: "2027-03-11")
+    _ = add_glaze(master, "green-2", "green", 8)
+    second = add_panel(master, [("star", "green", 14)], due: "2027-03-12")
+    _ = add_glaze(master, "green-3", "green", 7)
+    third = add_panel(master, [("star", "green", 25)], due: "2027-03-13")
+    _ = add_glaze(master, "green-4", "green", 4)
+
+    rush = add_rush_order(master, stars: 36)
+    expect [rush, first, third, second].map(id => glaze_of(master, id))
+      == [`"green-1"`, `"green-2"`, `"green-3"`, `"green-4"`]
   })
 }

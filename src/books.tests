@@ -551,6 +551,9 @@ fn run_day(steps: [Step]) {
       books.audit_waste(before)
       books.audit_glazes(before, step, books.model.write_offs[written_off..])
       books.compare_with_model()
+
+      // However glaze batches were chosen, no dated panel is left waiting on later work's tiles.
+      expect books.model.has_claim_since_choosing or not books.model.could_rush()
     }
 
     books.work_until_done()
@@ -597,6 +600,12 @@ test "the books and the model agree when panels have dates" (seed: sim.Seed) wit
 test "the books and the model agree when rush orders take tiles" (seed: sim.Seed) with scenarios {
   set_time_limit(5m)
   run_day(days.rushed_day(seed))
+}
+
+test "the books and the model agree when dated panels push each other out" (seed: sim.Seed)
+    with scenarios {
+  set_time_limit(5m)
+  run_day(days.crowded_day(seed))
 }
 
 test "the books and the model agree when pieces are written off" (seed: sim.Seed) with scenarios {

@@ -127,6 +127,31 @@ pub fn rushed_day(seed: Int) -> List<Step> {
   })
 }
 
+// Each glaze batch has room for about one panel, so a panel that loses its own needs another's.
+pub fn crowded_day(seed: Int) -> List<Step> {
+  var rng = random.new(u64(seed)), steps = List<Step>()
+  for _ in 0..5 {
+    steps.push(:fire(:green, rng.between(2, 5)))
+    steps.push(:enter_dated(green_sketch(edit rng), rng.between(2, 3)))
+  }
+
+  steps + List.filled_by(16, _ => match rng.below(16) {
+    0..=3 => Step.enter_dated(green_sketch(edit rng), rng.between(1, 2))
+    4..=7 => Step.stocktake(pick(edit rng), seldom(edit rng))
+    8..=9 => Step.set_due(pick(edit rng), DayOfMarch.of(rng.below(4)))
+    10..=12 => Step.claim_work(pick(edit rng))
+    13 => Step.fire(any_color(edit rng), few(edit rng))
+    else => any_step(edit rng)
+  })
+}
+
+fn green_sketch(edit rng: Rng) -> Sketch {
+  Sketch {
+    first: :pieces(if rng.chance(0.5) { :star } else { :kite }, :green, rng.between(6, 12)),
+    second: if rng.chance(0.3) { any_part(edit rng) } else { none },
+  }
+}
+
 // Pieces keep breaking, in the store and at the setting table, while the shelves run low.
 pub fn clumsy_day(seed: Int) -> List<Step> {
   var rng = random.new(u64(seed))

@@ -17,6 +17,7 @@ pub type Model {
   jobs: List<Job> = [],
   pub readonly write_offs: List<SeenWriteOff> = [],
   masters_choices: Set<(Int, Text)> = Set(),  // a panel's position, and a color
+  pub readonly has_claim_since_choosing: Bool = false,
 }
 
 pub fn Model.new() -> Model { Model {} }
@@ -211,7 +212,14 @@ fn Model.rush(edit self) -> Bool {
   has_chosen
 }
 
+// Whether a dated panel lacks a glaze batch that it could have as a rush order.
+pub fn Model.could_rush(self) -> Bool {
+  var trial = copy self
+  trial.rush()
+}
+
 fn Model.settle(edit self) {
+  @has_claim_since_choosing = false
   @choose_and_share()
 
   var has_changed = @rush()
@@ -287,6 +295,7 @@ fn Model.hand_out(edit self, cutter: Hands, glaze: Text, shape: Text, wanted: In
 
   @glazes[glaze].tiles -= tiles
   @jobs.push(Job { batch })
+  @has_claim_since_choosing = true
   batch
 }
 

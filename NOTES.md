@@ -28,6 +28,8 @@ None.
     that glaze batch.
 14. Giving, changing or clearing a date never takes a reserved piece from any panel.
 15. A write-off never changes what any cutter has earned, or their breakage.
+16. No change that chooses glaze batches ends with a dated panel lacking one that it could have as a
+    rush order.
 
 ## Other rules
 
@@ -66,6 +68,10 @@ Glaze batches and leftovers
 - The pieces expected from a batch are rounded down, so a tiny one may put none on the way.
 - If either step changed anything, glaze batches are chosen and spare pieces are shared out once more
   in the same change, for every color that has none.
+- Then each dated panel that still lacks one has a turn, in the queue's order. It gets a glaze batch in
+  the usual way if it can, and otherwise as a rush order. Later dates that were free to let go when
+  the turns began do so at once, from the back, until that glaze batch isn't short. Those with dates
+  have their own turn. This and the line above are repeated until no dated panel gets a glaze batch.
 - A panel that has pieces from a glaze batch that runs out waits for the master, since moving means
   paying to cut that color again.
 - The master may choose any glaze batch of the color instead. The panel's pieces of that color then

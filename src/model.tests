@@ -185,8 +185,9 @@ fn Model.let_go(edit self, at: Int, glaze: Text) {
   }
 }
 
-// Chooses for each dated panel in a workshop where the later dates that could have let go.
-fn Model.rush(edit self) -> Bool {
+// Chooses for each dated panel in a workshop where the later dates that could have let go. If it
+// bumps, it tries the real workshop first, and has them let go at once.
+fn Model.rush(edit self, bumps: Bool = false) -> Bool {
   queue = @queue()
   var free = List<(Int, Text)>(), has_chosen = false
   for place, at in queue {
@@ -199,13 +200,19 @@ fn Model.rush(edit self) -> Bool {
     for i in 0..@panels[at].kit.size {
       line = @panels[at].kit[i]
       if line.glaze is not none { continue }
+      later = free.filter(((other, _)) => @panels[other].date() > @panels[at].date())
       var trial = copy self
-      for (other, name) in free {
-        if @panels[other].date() > @panels[at].date() { trial.let_go(other, name) }
-      }
+      for (other, name) in later { trial.let_go(other, name) }
 
-      @give_glaze(at, trial.best_glaze(at, line.color) else continue)
+      usual: Text? = if bumps { @best_glaze(at, line.color) } else { none }
+      glaze = usual else trial.best_glaze(at, line.color) else continue
+      @give_glaze(at, glaze)
       has_chosen = true
+      for (other, name) in later.reversed() {
+        if bumps and name == glaze and @tiles_needed(name) > @tiles_on(name) {
+          @let_go(other, name)
+        }
+      }
     }
   }
 
@@ -233,6 +240,7 @@ fn Model.settle(edit self) {
   }
 
   if has_changed { @choose_and_share() }
+  while @rush(bumps: true) { @choose_and_share() }
 }
 
 pub fn Model.set_yield(edit self, shape: Str, per_tile: Int) {

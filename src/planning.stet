@@ -112,7 +112,13 @@ pub fn settle(edit state: State) {
   has_rushed = choose_for_rush_orders(edit state, waiting)
   if has_rushed { waiting = queue.in_order(state) }
   has_let_go = let_go_of_short_glazes(edit state, waiting)
-  if has_rushed or has_let_go { hand_out(edit state) }
+  if not (has_rushed or has_let_go) { return }
+
+  hand_out(edit state)
+  if waiting.all(queued => queued.panel.due is none) { return }
+
+  // This ends, since each round gains a glaze batch for some date, and takes only from later ones.
+  while bump_later_dates(edit state, queue.in_order(state)) { hand_out(edit state) }
 }
 
 // Chooses glaze batches for the colors that have none, and then shares out the spare pieces.
@@ -244,6 +250,10 @@ fn give_glazes(edit state: State, id: Str, glazes: Map<Text, Text>) {
   state.panels.put(id, panel)
 }
 
+fn is_rush_order(queued: Queued) -> Bool {
+  queued.panel.due is not none and not unglazed(queued.panel).is_empty()
+}
+
 // Chooses again for the dated panels, leaving out what's promised to later dates that are free to
 // let go. Returns whether any panel was given a glaze batch.
 fn choose_for_rush_orders(edit state: State, waiting: [Queued]) -> Bool {
@@ -252,9 +262,7 @@ fn choose_for_rush_orders(edit state: State, waiting: [Queued]) -> Bool {
   claim state.new_glazes_match(old state)
   claim state.panels_hold_on(old state)
 
-  if waiting.all(queued => queued.panel.due is none or unglazed(queued.panel).is_empty()) {
-    return false
-  }
+  if not waiting.any(is_rush_order) { return false }
 
   // The other glaze batches have just been tried with all of their promises, and would fail again.
   left_out = loose_promises(state, waiting)
@@ -280,17 +288,108 @@ fn choose_for_rush_orders(edit state: State, waiting: [Queued]) -> Bool {
   has_chosen
 }
 
+// Chooses for the dated panels that still lack a glaze batch, and returns whether any was given
+// one. Later panels make room at once, and are chosen for when their turn comes. So a chain of them
+// takes one pass, where planning the queue again for each would take too long.
+fn bump_later_dates(edit state: State, waiting: [Queued]) -> Bool {
+  proved require every queued in waiting { state.is_open(queued.id) }
+  claim state.only_moves_pieces(old state)
+  claim state.new_glazes_match(old state)
+  claim state.panels_hold_on(old state)
+
+  if not waiting.any(is_rush_order) { return false }
+  var bumping = Bumping(outlook(state, waiting), loose_promises(state, waiting)), has_chosen = false
+  for queued in waiting {
+    invariant have_their_colors(state, bumping.whole.shelves)
+
+    if bumping.lost.get(queued.id) is some(colors) { _ = let_go(edit state, queued.id, colors) }
+    if queued.panel.due is none { continue }
+    glazes = bumping.promise(queued.id, state.panel(queued.id))
+    if glazes.is_empty() { continue }
+    give_glazes(edit state, queued.id, glazes)
+    has_chosen = true
+  }
+
+  has_chosen
+}
+
+type Bumping {
+  whole: Outlook,
+  rushed: Outlook,  // the same shelves, without `loose[restored..]`
+  loose: List<Promise>,
+  restored: Int = 0,
+  standing: Map<Text, List<Promise>>,  // the loose promises that haven't been lost, by glaze batch
+  lost: Map<Text, Set<Text>> = Map(),  // the colors that each panel has to let go of
+}
+
+fn Bumping.new(take whole: Outlook, take loose: List<Promise>) -> Bumping {
+  claim identical(result.whole, whole)
+
+  var rushed = copy whole
+  for promise in loose { rushed.add_demand(promise, sign: -1) }
+  Bumping { standing: loose.group_by(promise => promise.glaze), whole, rushed, loose }
+}
+
+// Returns a glaze batch for each of the panel's colors that lacks one and could have one as a rush
+// order. Call it for each dated panel in the queue's order.
+fn Bumping.promise(edit self, id: Str, panel: Panel) -> Map<Text, Text> {
+  claim every color, glaze in result {
+    (old @whole.shelves).get(color) is some(of_color)
+      and of_color.any(shelf => shelf.glaze == glaze)
+  }
+
+  claim @whole.has_same_glazes(old @whole)
+
+  deadline = panel.deadline()
+  while @loose.get(@restored) is some(promise) and promise.deadline <= deadline {
+    is_lost = @lost.get(promise.panel) is some(colors) and colors.has(promise.color)
+    if not is_lost { @rushed.add_demand(promise, sign: 1) }
+    @restored += 1
+  }
+
+  var glazes = Map<Text, Text>()
+  for color, wanted in unglazed(panel) {
+    // Nobody is bumped if there's room beside them.
+    by_bumping = shelves.choose(@rushed.shelves[color], wanted, @rushed.yields) else continue
+    at = shelves.choose(@whole.shelves[color], wanted, @whole.yields) else by_bumping
+    glazes[color] = @whole.shelves[color][at].glaze
+
+    promise = Promise { panel: id, deadline, color, glaze: glazes[color], wanted }
+    @whole.add_demand(promise, sign: 1)
+    @rushed.add_demand(promise, sign: 1)
+    @make_room(promise, at)
+  }
+
+  glazes
+}
+
+// Takes promises to later dates off the shelf in this position, from the back of the queue, until
+// it isn't short.
+fn Bumping.make_room(edit self, promise: Promise, at: Int) {
+  claim @whole.has_same_glazes(old @whole)
+
+  edit rivals = @standing.get(promise.glaze) else return
+  while @whole.shelves[promise.color][at].spare_tiles() < 0 {
+    rival = rivals.last() else return
+    if rival.deadline <= promise.deadline { return }
+    @whole.add_demand(rival, sign: -1)
+    @lost.get_or_insert(rival.panel, Set()).add(rival.color)
+    _ = rivals.pop()
+  }
+}
+
 // What one panel is to get from one glaze batch.
-data Promise { deadline: Int, color: Text, glaze: Text, wanted: Counts }
+data Promise { panel: Text, deadline: Int, color: Text, glaze: Text, wanted: Counts }
 
 // Returns the promises that panels are free to let go of, in the queue's order.
 fn loose_promises(state: State, waiting: [Queued]) -> List<Promise> {
   being_cut = colors_being_cut(state, waiting)
   var promises = List<Promise>()
-  for at, Queued { panel, .. } in waiting {
+  for at, Queued { id, panel, .. } in waiting {
     loose = panel.loose_colors().difference(being_cut[at])
     for color, wanted in needs_in(panel, color => loose.has(color)) {
       promises.push(Promise {
+        panel: id,
         deadline: panel.deadline(),
         color,
         glaze: panel.glazes[color],

@@ -201,10 +201,12 @@ fn Books.first_gap(self, panels: [SeenPanel], glaze: Str, shape: Str) -> Text? {
   none
 }
 
-// Nothing that the cutter could have cut instead is wanted by an earlier date.
+// The batch takes no tile that an earlier date needs, and nothing that the cutter could have cut
+// instead is wanted by an earlier date.
 fn Books.audit_claim(self, batch: SeenBatch, skills: [Text]) {
   panels = @list<SeenPanel>("/panels?status=cutting")
   served = @first_gap(panels, batch.glaze, batch.shape) else panic("a batch is for a gap")
+  expect @tiles_on(batch.glaze) - batch.tiles >= @model.tiles_needed_before(served, batch.glaze)
   for glaze in @shelves.keys().filter(glaze => @tiles_on(glaze) > 0) {
     for shape in skills {
       expect served <= (@first_gap(panels, glaze, shape) else continue)
@@ -606,6 +608,11 @@ test "the books and the model agree when dated panels push each other out" (seed
     with scenarios {
   set_time_limit(5m)
   run_day(days.crowded_day(seed))
+}
+
+test "the books and the model agree when dates share a low shelf" (seed: sim.Seed) with scenarios {
+  set_time_limit(5m)
+  run_day(days.tight_day(seed))
 }
 
 test "the books and the model agree when pieces are written off" (seed: sim.Seed) with scenarios {

@@ -145,6 +145,24 @@ pub fn crowded_day(seed: Int) -> List<Step> {
   })
 }
 
+// The master keeps panels of several dates on one low shelf. The stars are due first, and Driss, who
+// can't cut those, does much of the claiming.
+pub fn tight_day(seed: Int) -> List<Step> {
+  var rng = random.new(u64(seed))
+  var steps: List<Step> = [:enter_dated(Sketch { first: :pieces(:star, :green, few(edit rng)) }, 1)]
+  for _ in 0..3 { steps.push(:enter_dated(green_sketch(edit rng), rng.between(1, 3))) }
+  for panel in 0..6 { steps.push(:reglaze(panel, 0)) }
+  steps.push(:stocktake(0, rng.between(3, 7)))
+  steps + List.filled_by(14, _ => match rng.below(12) {
+    0..=3 => Step.claim_work(2)
+    4..=6 => Step.claim_work(pick(edit rng))
+    7..=8 => Step.check_work(pick(edit rng), any_losses(edit rng))
+    9 => Step.stocktake(0, pick(edit rng))
+    10 => Step.set_due(pick(edit rng), DayOfMarch.of(rng.below(4)))
+    else => any_step(edit rng)
+  })
+}
+
 fn green_sketch(edit rng: Rng) -> Sketch {
   Sketch {
     first: :pieces(if rng.chance(0.5) { :star } else { :kite }, :green, rng.between(6, 12)),

@@ -115,6 +115,16 @@ fn Model.tiles_needed(self, glaze: Text) -> Int {
   @per_tile.keys().sum(shape => @tiles_to_get(@to_cut(glaze, shape), shape))
 }
 
+// What tile needs would show if the queue had only the panels that are due before this date.
+pub fn Model.tiles_needed_before(self, date: Str, glaze: Text) -> Int {
+  var trial = copy self
+  for edit panel in trial.panels {
+    if panel.date() >= date { panel.status = "left out" }
+  }
+
+  trial.tiles_needed(glaze)
+}
+
 fn Model.give_glaze(edit self, at: Int, glaze: Text) {
   color = @glazes[glaze].color
   for edit line in @panels[at].kit {

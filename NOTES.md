@@ -30,6 +30,7 @@ None.
 15. A write-off never changes what any cutter has earned, or their breakage.
 16. No change that chooses glaze batches ends with a dated panel lacking one that it could have as a
     rush order.
+17. A batch never takes tiles that earlier dates need.
 
 ## Other rules
 
@@ -107,7 +108,11 @@ The queue
   up themselves. So a panel that keeps a short glaze batch keeps its place until the shelf is empty.
 - A cutter gets the widest gap that they can fill in the first panel that has one, and a tie goes to
   the first in its kit. Pieces that are expected from uncounted batches aren't handed out again.
-- A batch is whole tiles. It's capped by the tiles on the shelf and by the cutter's
+- A batch leaves on the shelf what panels with earlier dates need from that glaze batch, as tile needs
+  would work it out for those panels alone, even if they're held up. If that leaves no tile, the cutter
+  can't cut that gap, and goes on to the next. Panels of the same date hold nothing back from each
+  other, and a panel isn't held up just because its tiles are held back.
+- A batch is whole tiles. It's capped by the tiles that earlier dates leave and by the cutter's
   `max_batch_pieces`, but has at least one tile.
 - A cutter can have three uncounted batches. To give one up, even after a dismissal, a checker counts
   it with its tiles unused.

@@ -207,9 +207,10 @@ fn Books.audit_claim(self, batch: SeenBatch, skills: [Text]) {
   panels = @list<SeenPanel>("/panels?status=cutting")
   served = @first_gap(panels, batch.glaze, batch.shape) else panic("a batch is for a gap")
   expect @tiles_on(batch.glaze) - batch.tiles >= @model.tiles_needed_before(served, batch.glaze)
-  for glaze in @shelves.keys().filter(glaze => @tiles_on(glaze) > 0) {
+  for glaze in @shelves.keys() {
     for shape in skills {
-      expect served <= (@first_gap(panels, glaze, shape) else continue)
+      date = @first_gap(panels, glaze, shape) else continue
+      expect served <= date or @tiles_on(glaze) <= @model.tiles_needed_before(date, glaze)
     }
   }
 }

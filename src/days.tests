@@ -145,12 +145,15 @@ pub fn crowded_day(seed: Int) -> List<Step> {
   })
 }
 
-// The master keeps panels of several dates on one low shelf. The stars are due first, and Driss, who
-// can't cut those, does much of the claiming.
+// The master keeps panels of several dates on one low shelf. The stars are due first, and Driss,
+// who can't cut those, does much of the claiming.
 pub fn tight_day(seed: Int) -> List<Step> {
   var rng = random.new(u64(seed))
   var steps: List<Step> = [:enter_dated(Sketch { first: :pieces(:star, :green, few(edit rng)) }, 1)]
-  for _ in 0..3 { steps.push(:enter_dated(green_sketch(edit rng), rng.between(1, 3))) }
+  for _ in 0..3 {
+    steps.push(:enter_dated(green_sketch(edit rng), rng.between(1, 3)))
+  }
+
   for panel in 0..6 { steps.push(:reglaze(panel, 0)) }
   steps.push(:stocktake(0, rng.between(3, 7)))
   steps + List.filled_by(14, _ => match rng.below(12) {

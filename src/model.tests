@@ -283,23 +283,27 @@ pub fn Model.claim_work(edit self, cutter: Hands) -> SeenBatch? {
     var gaps = List<(Int, SeenLine)>()
     for line in @panels[at].kit {
       gap = lacks(line) - @coming_after(queue[..place], line)
-      if gap > 0 and cutter.skills.has(line.shape) and @tiles_on(line.glaze) > 0 {
+      if gap > 0 and cutter.skills.has(line.shape) and @tiles_left_for(at, line) > 0 {
         gaps.push((gap, line))
       }
     }
 
     (gap, line) = gaps.sorted_by(entry => -entry.0).first() else continue
-    return @hand_out(cutter, line.glaze else panic("it has tiles"), line.shape, gap)
+    return @hand_out(cutter, line, gap, @tiles_left_for(at, line))
   }
 
   none
 }
 
-fn Model.hand_out(edit self, cutter: Hands, glaze: Text, shape: Text, wanted: Int) -> SeenBatch {
+fn Model.tiles_left_for(self, at: Int, line: SeenLine) -> Int {
+  glaze = line.glaze else return 0
+  @tiles_on(glaze) - @tiles_needed_before(@panels[at].date(), glaze)
+}
+
+fn Model.hand_out(edit self, cutter: Hands, line: SeenLine, wanted: Int, most: Int) -> SeenBatch {
+  (glaze, shape) = (line.glaze else panic("it has tiles"), line.shape)
   var tiles = @tiles_to_get(wanted, shape, cutter)
-  while tiles > 1 and (tiles > @tiles_on(glaze) or tiles * @per_tile[shape] > cutter.limit) {
-    tiles -= 1
-  }
+  while tiles > 1 and (tiles > most or tiles * @per_tile[shape] > cutter.limit) { tiles -= 1 }
 
   batch = SeenBatch {
     id: "",

@@ -79,7 +79,7 @@ fn shelf_for(state: State, glaze: Str, tiles: Int, demand: Demand) -> Shelf {
   shelf
 }
 
-fn workshop_yield(state: State, shape: Str) -> Yield {
+pub fn workshop_yield(state: State, shape: Str) -> Yield {
   Yield {
     per_tile: state.shape(shape).pieces_per_tile,
     breakage: history.workshop_breakage(state, shape),

@@ -144,6 +144,11 @@ pub fn write_off(caller: TestClient, panel_id: Str, shape: Str, color: Str, piec
   caller.post("/panels/{panel_id}/write-off", form.finish())
 }
 
+pub fn write_off_leftovers(caller: TestClient, glaze: Str, shape: Str, pieces: Int) -> Reply {
+  form = json.object().put("glaze", glaze).put("shape", shape).put("pieces", pieces)
+  caller.post("/leftovers/write-off", form.finish())
+}
+
 pub fn status_of(master: TestClient, panel_id: Str) -> Text {
   master.get("/panels/{panel_id}").text_at("status")
 }

@@ -3,7 +3,7 @@ import server/scenarios { Reply, TestClient }
 import ./scenes
 import ./scenes {
   add_glaze, add_panel, claim_batch, count, cut, glaze_of, hire, hire_star_cutter,
-  open_workshop_of_fours, restart, status_of, with_server, write_off,
+  open_workshop_of_fours, restart, status_of, with_server, write_off, write_off_leftovers,
 }
 
 with scenarios
@@ -249,5 +249,84 @@ test "the list comes in pages, oldest first, across a restart" {
     last = shop.master.get("/write-offs?limit=2&cursor={first.text_at("next")}")
     expect last.int_at("items.size") == 1 and last.int_at("items.0.pieces") == 2
     expect last.json_at("next") == "null"
+  })
+}
+
+fn workshop_with_panel_set() -> Workshop {
+  shop = Workshop()
+  for action in ["take", "finish"] { _ = shop.have_said(action) }
+  shop
+}
+
+fn Workshop.drop_stars(self, caller: TestClient, pieces: Int) -> Reply {
+  write_off_leftovers(caller, "green-1", "star", pieces)
+}
+
+test "leftovers that are written off are listed with no panel, and no new panel gets them" {
+  with_server(() => {
+    shop = workshop_with_panel_set()
+    reply = shop.drop_stars(shop.master, 2)
+    expect reply.status() == 200
+    expect reply.body == `{"panel":null,"shape":"star","glaze":"green-1","pieces":2}`
+
+    if each(false, true) { restart() }
+    expect shop.master.get("/write-offs").json_at("items") == "[{reply.body}]"
+    expect shop.standing() == ("set", 8, 1) and shop.earned() == 550
+
+    next = shop.master.get("/panels/{add_panel(shop.master, [("star", "green", 3)])}")
+    expect next.text_at("status") == "cutting" and next.int_at("kit.0.reserved") == 1
+  })
+}
+
+test "only the master writes off leftovers, only those that there are, and for good" {
+  with_server(() => {
+    shop = workshop_with_panel_set()
+    for (glaze, shape, pieces) in [
+      ("green-1", "star", 4),
+      ("green-1", "star", 1_000_000),
+      ("green-1", "kite", 1),
+      ("green-1", "unknown", 1),
+      ("green-9", "star", 1),
+    ] {
+      reply = write_off_leftovers(shop.master, glaze, shape, pieces)
+      expect is_conflict(reply, "too_few_leftovers")
+    }
+
+    for pieces in [-1, 0, 1_000_001] { expect shop.drop_stars(shop.master, pieces).status() == 400 }
+
+    for worker in [shop.said, shop.amina] { expect shop.drop_stars(worker, 1).status() == 403 }
+    expect shop.standing() == ("set", 8, 3) and shop.lists([])
+
+    expect shop.drop_stars(shop.master, 3).status() == 200
+    expect shop.master.get("/leftovers").int_at("items.size") == 0
+    correction = shop.master.put("/batches/{shop.batch}/count", `{"good":10}`)
+    expect is_conflict(correction, "pieces_in_use")
+  })
+}
+
+test "writing off leftovers chooses glaze batches" {
+  with_server(() => {
+    shop = Workshop(green_tiles: 9)
+    _ = add_panel(shop.master, [("kite", "green", 14)])
+    waiting = add_panel(shop.master, [("kite", "green", 8)])
+    _ = claim_batch(hire(shop.master, "badr", `{"skills":["kite"],"starting_breakage_percent":0}`))
+    expect glaze_of(shop.master, waiting) == "null"
+
+    _ = shop.drop_stars(shop.master, 1)
+    expect glaze_of(shop.master, waiting) == `"green-1"`
+  })
+}
+
+test "when the store and a setter write off the same leftovers, each piece goes once" {
+  with_server(() => {
+    shop = Workshop()
+    _ = shop.have_said("take")
+    statuses = simulate(only: [], () => tasks.map_index(2, i => {
+      reply = if i == 0 { shop.drop_stars(shop.master, 2) } else { shop.break_stars(shop.said, 2) }
+      reply.status()
+    }))
+
+    expect statuses == [200, 200] or statuses == [409, 200]
+    expect shop.standing() == if statuses[0] == 200 { ("cutting", 7, 0) } else { ("setting", 8, 1) }
   })
 }

@@ -12,7 +12,7 @@ import ./seen {
 }
 import ./scenes {
   add_glaze, add_master, claim_batch, delete_due, hire, id_of, log_in, put_due, put_shape,
-  with_server, write_off,
+  with_server, write_off, write_off_leftovers,
 }
 
 data Items<T> { items: List<T> }
@@ -181,6 +181,10 @@ fn Books.set_due(edit self, id: Str, due: Text?) {
   before = @list<SeenPanel>("/panels")
   reply = if due is some(day) { put_due(@master, id, day) } else { delete_due(@master, id) }
   expect reply.status() == @model.set_due(id, due)
+  @audit_none_lost(before)
+}
+
+fn Books.audit_none_lost(self, before: [SeenPanel]) {
   for at, panel in @list<SeenPanel>("/panels") {
     expect before[at].kit.all(line => held(panel, line) >= line.reserved)
   }
@@ -346,6 +350,21 @@ fn Books.write_off(edit self, panel_pick: Int, line_pick: Int, pieces: Int, is_b
   }
 }
 
+// Usually picks a lot that has leftovers. No panel loses a piece by it.
+fn Books.write_off_leftovers(edit self, pick: Int, pieces: Int) {
+  before = @list<SeenPanel>("/panels")
+  lots = @list<SeenLeftover>("/leftovers").map(left => (left.glaze, left.shape))
+  (glaze, shape) = nth(lots + [(nth(@shelves.keys(), pick), "star")], pick)
+  reply = write_off_leftovers(@master, glaze, shape, pieces)
+  if @model.write_off_leftovers(glaze, shape, pieces) is some(listed) {
+    expect reply.status() == 200 and json.decode<SeenWriteOff>(reply.body) == listed
+  } else {
+    expect reply.status() == 409 and reply.text_at("error") == "too_few_leftovers"
+  }
+
+  @audit_none_lost(before)
+}
+
 fn Books.run(edit self, step: Step) {
   @now += 1
   match step {
@@ -371,6 +390,7 @@ fn Books.run(edit self, step: Step) {
     :give_back(panel) => @put_down(@panel_id(panel, "setting"), is_finished: false)
     :finish(panel) => @put_down(@panel_id(panel, "setting"), is_finished: true)
     :write_off(panel, line, pieces, is_by_setter) => @write_off(panel, line, pieces, is_by_setter)
+    :write_off_leftovers(lot, pieces) => @write_off_leftovers(lot, pieces)
     :replace_master => {
       successor = add_master("master-{@now}")
       expect successor.post("/masters/{@master.name}/dismiss", "").status() == 204

@@ -36,6 +36,7 @@ pub type Step =
   | give_back(panel: Pick)
   | finish(panel: Pick)
   | write_off(panel: Pick, line: Pick, pieces: Few, is_by_setter: Bool)
+  | write_off_leftovers(lot: Pick, pieces: Few)
   | replace_master
   | crash
 
@@ -190,6 +191,7 @@ pub fn clumsy_day(seed: Int) -> List<Step> {
 
 fn any_write_off(edit rng: Rng) -> Step {
   pieces = if rng.chance(0.7) { rng.between(1, 3) } else { few(edit rng) }
+  if rng.chance(0.25) { return :write_off_leftovers(pick(edit rng), pieces) }
   :write_off(pick(edit rng), pick(edit rng), pieces, rng.chance(0.25))
 }
 

@@ -419,6 +419,14 @@ pub fn Model.write_off(edit self, id: Str, shape: Text, color: Str, pieces: Int)
   none
 }
 
+// Returns the write-off, or none if it's refused.
+pub fn Model.write_off_leftovers(edit self, glaze: Text, shape: Text, pieces: Int) -> SeenWriteOff? {
+  if @left_over(glaze, shape) < pieces { return none }
+  @write_offs.push(SeenWriteOff { panel: none, shape, glaze, pieces })
+  @settle()
+  @write_offs.last()
+}
+
 fn Model.queued_with(self, is_wanted: fn(SeenLine) -> Bool) -> List<Text> {
   @queue().filter(at => @panels[at].kit.any(is_wanted)).map(at => @panels[at].id)
 }

@@ -8,7 +8,7 @@ pub data SeenPanel is Json { id: Text, due: Text?, status: Text, kit: List<SeenL
 pub fn SeenPanel.date(self) -> Text { @due else "never" }
 
 pub data SeenLeftover is Json { glaze: Text, shape: Text, pieces: Int }
-pub data SeenWriteOff is Json { panel: Text, shape: Text, glaze: Text, pieces: Int }
+pub data SeenWriteOff is Json { panel: Text?, shape: Text, glaze: Text, pieces: Int }
 pub data SeenGlaze is Json { name: Text, color: Text, tiles: Int }
 
 pub data SeenBatch is Json {

@@ -96,6 +96,9 @@ Write-offs
   another's leftovers make it whole, it's on offer again at once.
 - A set or canceled panel gets 409 `not_open`, also from the setter who finished it. Otherwise, asking
   for more than it has reserved gets 409 `not_reserved`, even of a shape or color that doesn't exist.
+- Only the master can write off leftovers, 1 to 1,000,000 of one shape and glaze batch at a time. Asking
+  for more than are left over gets 409 `too_few_leftovers`, even of a glaze batch or shape that doesn't
+  exist. No panel loses a piece by it.
 - A write-off is final, and stays in the master's list, which has the oldest first.
 
 The queue

@@ -62,7 +62,8 @@ call $master POST /workers/$id/payouts '{"amount_centimes":1300}'
 | | `PUT /panels/:id/due`, `DELETE /panels/:id/due` | `due`, such as `2027-03-15`, which `POST /panels` also takes |
 | | `PUT /batches/:id/count` | Replaces the whole count, so send any `unused_tiles` again |
 | | `GET /tile-needs`, `GET /pay` | |
-| | `GET /write-offs` | Each one's `panel`, `shape`, `glaze` and `pieces`, oldest first |
+| | `POST /leftovers/write-off` | `glaze`, `shape`, `pieces` |
+| | `GET /write-offs` | Each one's `panel`, `shape`, `glaze` and `pieces`, oldest first. `panel` is null for leftovers |
 | | `GET /schedule` | The whole queue in order, with each panel's `ready_on` and `late`. `?from=` is a date, or else today in UTC |
 | | `POST /workers/:id/payouts` | `amount_centimes` |
 | | `POST /payouts/:id/void` | Its amount is owed again. It stays listed, with `voided_at` no longer null |

@@ -45,7 +45,10 @@ fn set_up_crew(name: Str) -> Customer {
   }
 
   _ = setter.post("/panels/{panels[1]}/take", "")
-  _ = master.post("/panels/{add_panel(master, [("kite", name, 1)])}/cancel", "")
+  canceled = add_panel(master, [("kite", name, 1)])
+  spare = cut(cutter, checker, good: 2).text_at("glaze")
+  _ = master.post("/panels/{canceled}/cancel", "")
+  _ = scenes.write_off_leftovers(master, spare, "kite", 2)
 
   // The panel that's left waiting has no date, or the next crew's cutters would work on it.
   waiting = add_panel(master, [("star", name, 1), ("kite", name, 2)], due: "2027-03-15")

@@ -420,7 +420,12 @@ pub fn Model.write_off(edit self, id: Str, shape: Text, color: Str, pieces: Int)
 }
 
 // Returns the write-off, or none if it's refused.
-pub fn Model.write_off_leftovers(edit self, glaze: Text, shape: Text, pieces: Int) -> SeenWriteOff? {
+pub fn Model.write_off_leftovers(
+  edit self,
+  glaze: Text,
+  shape: Text,
+  pieces: Int,
+) -> SeenWriteOff? {
   if @left_over(glaze, shape) < pieces { return none }
   @write_offs.push(SeenWriteOff { panel: none, shape, glaze, pieces })
   @settle()

@@ -129,7 +129,8 @@ pub inline fn write_offs_are_permitted(
 ) -> Bool {
   after.write_offs.all_changes(before.write_offs, (_, _, now) => {
     write_off = now else return true
-    panel = before.panels.get(write_off.panel) else return false
+    id = write_off.panel else return role >= master_role
+    panel = before.panels.get(id) else return false
     match panel.stage {
       :open => role >= master_role
       :setting(setter) => role >= master_role or user_id == setter

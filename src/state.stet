@@ -107,8 +107,8 @@ pub BatchIndexes is store.Indexes<Text, Batch> {
   }
 }
 
-// Accepted pieces that broke while they were reserved for a panel.
-pub data WriteOff { panel: Text, lot: Lot, pieces: Quantity }
+// Accepted pieces that broke while they were reserved for a panel, or with none, left over.
+pub data WriteOff { panel: Text?, lot: Lot, pieces: Quantity }
 
 // A cutter's running totals. Money is in centimes.
 pub data Ledger { pieces: Int = 0, earned: Int = 0, paid: Int = 0 }
@@ -262,7 +262,7 @@ pub State is saved_state.Stored {
     proved require final
 
     permitted = tx.keeps_rule(
-      "only the master or its setter writes off a panel's pieces",
+      "only the master writes off pieces, or a setter those of their own panel",
       rules.write_offs_are_permitted(before, after, tx.user_id, tx.role),
     )
     proved require permitted

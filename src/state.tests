@@ -290,6 +290,12 @@ test "only the master or its setter writes off a panel's pieces, and not once it
     == ((user_id, stage) is ("master", "open" | "setting") | ("omar", "setting"))
 }
 
+test "only the master writes off leftovers" {
+  (user_id, listed) = (each("master", "omar"), WriteOff { panel: none, lot: stars, pieces: 3 })
+  expect is_allowed_from(sample_being_set(), user_id, state => break_three(edit state, listed))
+    == (user_id == "master")
+}
+
 test "a write-off doesn't lower a count, or change a cutter's starting breakage" {
   var before = sample_on_offer()
   accept(edit before, "laila", 7)

@@ -7,6 +7,7 @@ import ./access
 import ./kits { Kind, Quantity }
 import ./names { Name }
 import ./pages { Page, Paging }
+import ./panel { left, Lot }
 import ./panels
 import ./planning
 import ./state { database, State, WriteOff }
@@ -14,9 +15,11 @@ import ./state { database, State, WriteOff }
 pub fn add_routes(edit router: http.Router<Text>) {
   router.read("GET /write-offs", list)
   router.write("POST /panels/:id/write-off", create)
+  router.write("POST /leftovers/write-off", create_for_leftovers)
 }
 
-data WriteOffView is Json { panel: Text, shape: Text, glaze: Text, pieces: Int }
+data WriteOffView { panel: Text?, shape: Text, glaze: Text, pieces: Int }
+WriteOffView is Json { writes_null = true }
 
 fn view(write_off: WriteOff) -> WriteOffView {
   WriteOff { panel, lot, pieces } = write_off
@@ -63,4 +66,32 @@ fn record(edit state: State, id: Str, panel_id: Str, broken: Broken) {
   state.panels.put(panel_id, panel)
   state.write_offs.insert(id, WriteOff { panel: panel_id, lot, pieces: broken.pieces })
   planning.settle(edit state)
+}
+
+data Dropped is Json { glaze: Name, shape: Name, pieces: Quantity }
+
+fn create_for_leftovers(master: Staff<Text>, request: Request, dropped: Dropped) -> Response {
+  database.write(request, master, (state, tx) => {
+    lot = Lot { glaze: dropped.glaze, shape: dropped.shape }
+    http.json_of(200, view(record_leftovers(edit state, tx.new_id(), lot, dropped.pieces)))
+  })
+}
+
+fn record_leftovers(edit state: State, id: Str, lot: Lot, pieces: Quantity) -> WriteOff {
+  claim fails == (pieces > left(old state.leftovers, lot))
+  claim if succeeds {
+    result == WriteOff { panel: none, lot, pieces } and state.write_offs.row(id) == result
+  }
+
+  // No panel loses a piece by it.
+  claim state.panels_hold_on(old state)
+
+  rest = Size.of((state.leftovers.get(lot) else 0) - pieces)
+    else fail error.conflict("There aren't that many left over.", code: "too_few_leftovers")
+  if rest == 0 { state.leftovers.remove(lot) } else { state.leftovers.put(lot, rest) }
+
+  write_off = WriteOff { panel: none, lot, pieces }
+  state.write_offs.insert(id, write_off)
+  planning.settle(edit state)
+  write_off
 }

@@ -5,7 +5,7 @@ import ./queue { Queued }
 import ./shelves { Counts, Shelf, Yield, Yields }
 import ./state { State }
 
-// The glaze batches of each color that the queue uses, and what the queue wants from them.
+// The glaze batches of each color that the queue uses, by name, and what the queue wants from them.
 pub data Outlook { yields: Yields, shelves: Map<Text, List<Shelf>> }
 
 spec fn have_their_colors(state: State, by_color: Map<Text, List<Shelf>>) -> Bool {
@@ -404,9 +404,9 @@ fn loose_promises(state: State, waiting: [Queued]) -> List<Promise> {
 fn Outlook.add_demand(edit self, promise: Promise, sign: Int) {
   claim @has_same_glazes(old self)
 
-  at = @shelves[promise.color].find_where(shelf => shelf.glaze == promise.glaze)
-    else panic("a glaze batch that's promised has a shelf")
+  at = @shelves[promise.color].partition_point(shelf => shelf.glaze < promise.glaze)
   edit shelf = @shelves[promise.color][at]
+  if shelf.glaze != promise.glaze { panic("a glaze batch that's promised has a shelf") }
   for shape, pieces in promise.wanted { shelf.add_demand(shape, sign * pieces, @yields) }
 }
 

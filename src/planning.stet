@@ -304,7 +304,7 @@ fn bump_later_dates(edit state: State, waiting: [Queued]) -> Bool {
 
     if bumping.lost.get(queued.id) is some(colors) { _ = let_go(edit state, queued.id, colors) }
     if queued.panel.due is none { continue }
-    glazes = bumping.promise(queued.id, state.panel(queued.id))
+    glazes = bumping.promise(queued.id, queued.panel)
     if glazes.is_empty() { continue }
     give_glazes(edit state, queued.id, glazes)
     has_chosen = true
@@ -330,8 +330,12 @@ fn Bumping.new(take whole: Outlook, take loose: List<Promise>) -> Bumping {
   Bumping { standing: loose.group_by(promise => promise.glaze), whole, rushed, loose }
 }
 
-// Returns a glaze batch for each of the panel's colors that lacks one and could have one as a rush
-// order. Call it for each dated panel in the queue's order.
+fn Bumping.has_lost(self, id: Str, color: Str) -> Bool {
+  @lost.get(id) is some(colors) and colors.has(color)
+}
+
+// Returns a glaze batch for each color that the panel lacks or has lost one for, if it could have
+// one as a rush order. Call it for each dated panel in the queue's order.
 fn Bumping.promise(edit self, id: Str, panel: Panel) -> Map<Text, Text> {
   claim every color, glaze in result {
     (old @whole.shelves).get(color) is some(of_color)
@@ -342,13 +346,15 @@ fn Bumping.promise(edit self, id: Str, panel: Panel) -> Map<Text, Text> {
 
   deadline = panel.deadline()
   while @loose.get(@restored) is some(promise) and promise.deadline <= deadline {
-    is_lost = @lost.get(promise.panel) is some(colors) and colors.has(promise.color)
-    if not is_lost { @rushed.add_demand(promise, sign: 1) }
+    if not @has_lost(promise.panel, promise.color) { @rushed.add_demand(promise, sign: 1) }
     @restored += 1
   }
 
   var glazes = Map<Text, Text>()
-  for color, wanted in unglazed(panel) {
+  for color, wanted in needs_in(
+    panel,
+    color => not panel.glazes.has(color) or @has_lost(id, color),
+  ) {
     // Nobody is bumped if there's room beside them.
     by_bumping = shelves.choose(@rushed.shelves[color], wanted, @rushed.yields) else continue
     at = shelves.choose(@whole.shelves[color], wanted, @whole.yields) else by_bumping

@@ -39,11 +39,15 @@ pub fn Shelf.spare_tiles(self) -> Int { @tiles - @tiles_needed }
 
 // Records pieces that a panel wants, or with a negative number, pieces that needn't be cut.
 pub fn Shelf.add_demand(edit self, shape: Str, pieces: Int, yields: Yields) {
-  edit shortfall = @shortfalls.get_or_insert(position_of(shape, yields), 0)
+  position = position_of(shape, yields)
+  edit shortfall = @shortfalls.get_or_insert(position, 0)
   cut = yields[shape]
   @tiles_needed += cut.tiles_for(shortfall + pieces) - cut.tiles_for(shortfall)
   @most_saved += cut.most_saved(shortfall + pieces) - cut.most_saved(shortfall)
   shortfall += pieces
+
+  // A shelf whose promises have been taken off is then as quick to try as a new one.
+  if shortfall == 0 { _ = @shortfalls.swap_remove(position) }
 }
 
 // The cutting that a panel adds to a glaze batch's work.

@@ -3,9 +3,10 @@
 import exec
 import json { Json }
 import time { Date }
-import ./workshop { Design, longest_name, NewGlaze, panel_limit, Pieces, put, Saved }
+import ./workshop {
+  DatedPanel, day, Design, longest_name, NewGlaze, panel_limit, Pieces, put, Saved,
+}
 
-data DatedPanel is Json { title: Text, design: Design, due: Date }
 data Forecast { id: Text, held_up: Bool, ready_on: Date?, late: Bool }
 data Schedule is Json { panels: List<Forecast> }
 
@@ -14,10 +15,6 @@ const pieces_per_panel = 90_000
 const tiles_per_panel = 10_000
 const covered_panels = 250
 const pace = 100_000
-
-fn day(number: Int) -> Date {
-  Date { year: 2027, month: 3, day: 1 }.plus_days(number) else panic("that's a date")
-}
 
 fn main() {
   server = workshop.start()

@@ -49,18 +49,27 @@ fn add_largest_motif(master: web.Client) {
 }
 
 data Progress is Json { missing: Int }
-data WriteOff { panel: Text, pieces: Int }
+data WriteOff is Json { panel: Text?, pieces: Int }
 data WriteOffs is Json { items: List<WriteOff> }
 
-// Has a million pieces cut for a panel that takes the queue's last place, and writes them all off.
-fn write_off_a_million(master: web.Client) {
-  part = largest_panel().design.pieces[0]
+// Has a panel of just this part take the queue's last place and be cut. Returns its id.
+fn cut_panel(master: web.Client, cutter: web.Client, part: Pieces) -> Text {
   form = json.encode(NewPanel { title: "t", design: Design { pieces: [part] } })
   id = master.post_json<Saved>("/panels", form).id
-  cutter = log_in("amina")
   while master.get_json<Progress>("/panels/{id}").missing > 0 {
     workshop.accept(master, cutter.post_json<Claimed>("/batches", json.object().finish()))
   }
+
+  id
+}
+
+fn cancel(master: web.Client, panel_id: Str) {
+  _ = master.post("/panels/{panel_id}/cancel", :json(json.object().finish()))
+}
+
+fn write_off_a_million(master: web.Client) {
+  part = largest_panel().design.pieces[0]
+  id = cut_panel(master, log_in("amina"), part)
 
   // The other panels have had every spare piece, so nothing replaces these.
   broken = json.object().put("shape", part.shape).put("color", part.color).put("pieces", 1_000_000)
@@ -71,6 +80,27 @@ fn write_off_a_million(master: web.Client) {
   if master.get_json<WriteOffs>("/write-offs").items
       != [WriteOff { panel: id, pieces: 1_000_000 }] {
     panic("the write-off isn't listed")
+  }
+
+  cancel(master, id)
+}
+
+data Leftover is Json { glaze: Text, shape: Text, pieces: Int }
+data Leftovers is Json { items: List<Leftover> }
+
+// No other panel wants this shape, so a canceled panel's pieces stay among the leftovers.
+fn write_off_a_million_leftovers(master: web.Client) {
+  part = Pieces { ..largest_panel().design.pieces[0], shape: longest_name("unwanted", 0) }
+  workshop.put_shape(master, part.shape, 1_000, rate: 1)
+  _ = workshop.hire_cutter(master, "badr", [part.shape])
+  cancel(master, cut_panel(master, log_in("badr"), part))
+
+  [lot] = master.get_json<Leftovers>("/leftovers").items else panic("there should be one lot")
+  form = json.encode(Leftover { ..lot, pieces: 1_000_000 })
+  listed = master.post_json<WriteOff>("/leftovers/write-off", form)
+  left = master.get_json<Leftovers>("/leftovers").items.sum(row => row.pieces)
+  if listed != WriteOff { panel: none, pieces: 1_000_000 } or left != lot.pieces - 1_000_000 {
+    panic("the leftovers weren't written off")
   }
 }
 
@@ -122,7 +152,7 @@ fn main() {
   batch = log_in("amina").post_json<Claimed>("/batches", json.object().finish())
   workshop.accept(master, batch)
   put(master, "/batches/{batch.id}/count", json.object().put("good", 99_999).finish())
-  _ = master.post("/panels/{panels[0]}/cancel", :json(json.object().finish()))
+  cancel(master, panels[0])
 
   _ = exec.stop(server, :kill, 0s)
   server = start()
@@ -130,5 +160,6 @@ fn main() {
   if owed != 99_999_000_000 { panic("the pay is wrong after a restart") }
 
   write_off_a_million(master)
+  write_off_a_million_leftovers(master)
   if exec.stop(server, :term, 10s) is not :exited(0) { panic("the server didn't stop cleanly") }
 }

@@ -3,6 +3,7 @@
 import exec
 import json { Json }
 import settings
+import time { Date }
 import web
 
 pub const glaze_limit = 10_000
@@ -18,6 +19,7 @@ pub data NewGlaze is Json { name: Text, color: Text, tiles: Int }
 pub data Pieces is Json { shape: Text, color: Text, count: Int }
 pub data Design { pieces: List<Pieces> }
 pub data NewPanel is Json { title: Text, design: Design }
+pub data DatedPanel is Json { title: Text, design: Design, due: Date }
 
 // Starts the server, and waits until it says that it's ready.
 pub fn start() -> exec.Child {
@@ -49,6 +51,10 @@ pub fn put(client: web.Client, path: Url, form: json.Whole) {
 }
 
 pub fn longest_name(prefix: Str, number: Int) -> Text { "{prefix}-{number}-".pad_end(40, 'x') }
+
+pub fn day(number: Int) -> Date {
+  Date { year: 2027, month: 3, day: 1 }.plus_days(number) else panic("that's a date")
+}
 
 pub fn put_shape(master: web.Client, shape: Str, pieces_per_tile: Int, rate: Int) {
   form = json.object().put("pieces_per_tile", pieces_per_tile).put("rate_centimes", rate)

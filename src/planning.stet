@@ -106,6 +106,7 @@ pub fn settle(edit state: State) {
   claim state.only_moves_pieces(old state)
   claim state.new_glazes_match(old state)
   claim state.panels_hold_on(old state)
+  claim state.keeps_titles_and_dates(old state)
 
   hand_out(edit state)
   var waiting = queue.in_order(state)
@@ -118,7 +119,12 @@ pub fn settle(edit state: State) {
   if waiting.all(queued => queued.panel.due is none) { return }
 
   // This ends, since each round gains a glaze batch for some date, and takes only from later ones.
-  while bump_later_dates(edit state, queue.in_order(state)) { hand_out(edit state) }
+  while bump_later_dates(edit state, queue.in_order(state)) {
+    invariant state.only_moves_pieces(old state) and state.new_glazes_match(old state)
+    invariant state.panels_hold_on(old state) and state.keeps_titles_and_dates(old state)
+
+    hand_out(edit state)
+  }
 }
 
 // Chooses glaze batches for the colors that have none, and then shares out the spare pieces.
@@ -126,6 +132,7 @@ fn hand_out(edit state: State) {
   claim state.only_moves_pieces(old state)
   claim state.new_glazes_match(old state)
   claim state.panels_hold_on(old state)
+  claim state.keeps_titles_and_dates(old state)
 
   var waiting = queue.in_order(state)
 
@@ -149,6 +156,7 @@ fn complete_panels(edit state: State, waiting: [Queued]) -> Bool {
   claim state.only_moves_pieces(old state)
   claim state.new_glazes_match(old state)
   claim state.panels_hold_on(old state)
+  claim state.keeps_titles_and_dates(old state)
 
   var has_filled = false, kept = Map<Lot, Int>()
   for same_date in waiting.chunks_by(queued => queued.panel.deadline()) {
@@ -185,6 +193,7 @@ fn fill(edit state: State, id: Str) {
   claim state.only_moves_pieces(old state)
   claim state.new_glazes_match(old state)
   claim state.panels_hold_on(old state)
+  claim state.keeps_titles_and_dates(old state)
 
   var panel = state.panel(id)
   for kind in panel.lines.keys() { panel.reserve(kind, edit state.leftovers) }
@@ -197,6 +206,7 @@ fn choose_glazes(edit state: State, waiting: [Queued]) -> Bool {
   claim state.only_moves_pieces(old state)
   claim state.new_glazes_match(old state)
   claim state.panels_hold_on(old state)
+  claim state.keeps_titles_and_dates(old state)
 
   if waiting.all(queued => unglazed(queued.panel).is_empty()) { return false }
   var ahead = outlook(state, waiting), has_chosen = false
@@ -235,6 +245,7 @@ fn give_glazes(edit state: State, id: Str, glazes: Map<Text, Text>) {
   claim state.only_moves_pieces(old state)
   claim state.new_glazes_match(old state)
   claim state.panels_hold_on(old state)
+  claim state.keeps_titles_and_dates(old state)
 
   var panel = state.panel(id)
   spec was = panel
@@ -261,6 +272,7 @@ fn choose_for_rush_orders(edit state: State, waiting: [Queued]) -> Bool {
   claim state.only_moves_pieces(old state)
   claim state.new_glazes_match(old state)
   claim state.panels_hold_on(old state)
+  claim state.keeps_titles_and_dates(old state)
 
   if not waiting.any(is_rush_order) { return false }
 
@@ -296,6 +308,7 @@ fn bump_later_dates(edit state: State, waiting: [Queued]) -> Bool {
   claim state.only_moves_pieces(old state)
   claim state.new_glazes_match(old state)
   claim state.panels_hold_on(old state)
+  claim state.keeps_titles_and_dates(old state)
 
   if not waiting.any(is_rush_order) { return false }
   var bumping = Bumping(outlook(state, waiting), loose_promises(state, waiting)), has_chosen = false
@@ -422,6 +435,7 @@ fn let_go_of_short_glazes(edit state: State, waiting: [Queued]) -> Bool {
   claim state.only_moves_pieces(old state)
   claim state.new_glazes_match(old state)
   claim state.panels_hold_on(old state)
+  claim state.keeps_titles_and_dates(old state)
 
   demand = demand_of(state, waiting)
   var short = short_shelves(state, demand), has_let_go = false
@@ -477,6 +491,7 @@ fn let_go(edit state: State, id: Str, unwanted: Set<Text>) -> Set<Text> {
   claim state.only_moves_pieces(old state)
   claim state.new_glazes_match(old state)
   claim state.panels_hold_on(old state)
+  claim state.keeps_titles_and_dates(old state)
 
   var panel = state.panel(id)
   colors = panel.let_go(unwanted)

@@ -198,6 +198,14 @@ pub spec fn State.panels_hold_on(self, was: State) -> Bool {
   }
 }
 
+pub spec fn State.keeps_titles_and_dates(self, was: State) -> Bool {
+  every id: Text {
+    if was.panels.row(id) is some(earlier) {
+      @panels.row(id) is some(now) and now.title == earlier.title and now.due == earlier.due
+    }
+  }
+}
+
 // `State.rules` proves that every change keeps this true.
 pub proof fn new_workshop_has_no_stray_pieces(lot: Lot) {
   claim State {}.placed(lot) == State {}.accepted(lot)

@@ -57,6 +57,18 @@ fn record(edit state: State, id: Str, panel_id: Str, broken: Broken) {
       or identical(state.panels.row(other), (old state).panels.row(other))
   }
 
+  // Nor does this one, unless it's sent back.
+  claim state.keeps_titles_and_dates(old state)
+  claim if succeeds and not (old state).is_open(panel_id) {
+    state.write_offs.row(id) is some(listed)
+      and listed.panel == panel_id
+      and if listed.pieces > left(old state.leftovers, listed.lot) {
+        state.is_open(panel_id)
+      } else {
+        identical(state.panels.row(panel_id), (old state).panels.row(panel_id))
+      }
+  }
+
   var panel = error.found(state.panels.get(panel_id))
   kind = Kind { color: broken.color, shape: broken.shape }
   lot = panel.write_off(kind, broken.pieces, edit state.leftovers) catch refusal {

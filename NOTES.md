@@ -122,6 +122,7 @@ The queue
 - A cutter's breakage on a shape comes from their last ten counted batches of it, with their starting
   figure weighing as much as 100 pieces. It's rounded up, and is at most 90%. Tile needs use the
   whole workshop's last ten, starting from 10%.
+- The last ten counted batches go by when they were claimed, and not by when they were counted.
 
 The schedule
 - It keeps the queue's present order, assumes that there are tiles for everything, and ignores

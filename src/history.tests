@@ -42,3 +42,22 @@ test "a bad batch is forgotten after ten more, but not by handing batches back" 
     expect claim_batch(amina).int_at("expected_breakage_percent") == 0
   })
 }
+
+test "the last ten batches go by when they were claimed" {
+  with_server(() => {
+    master = open_workshop()
+    _ = add_panel(master, [("star", "green", 500)])
+    amina = hire(
+      master,
+      "amina",
+      `{"skills":["star"],"starting_breakage_percent":0,"max_batch_pieces":10}`,
+    )
+    first = claim_batch(amina).text_at("id")
+    later_batches = each(9, 10)
+    for _ in 0..later_batches { _ = cut(amina, master, good: 10) }
+
+    _ = count(master, first, 0)
+    expect claim_batch(amina).int_at("expected_breakage_percent")
+      == if later_batches == 9 { 5 } else { 0 }
+  })
+}

@@ -331,6 +331,7 @@ type Bumping {
   rushed: Outlook,  // the same shelves, without `loose[restored..]`
   loose: List<Promise>,
   restored: Int = 0,
+  last_deadlines: Map<Text, Int>,      // of the loose promises, by color
   standing: Map<Text, List<Promise>>,  // the loose promises that haven't been lost, by glaze batch
   lost: Map<Text, Set<Text>> = Map(),  // the colors that each panel has to let go of
 }
@@ -338,9 +339,14 @@ type Bumping {
 fn Bumping.new(take whole: Outlook, take loose: List<Promise>) -> Bumping {
   claim identical(result.whole, whole)
 
-  var rushed = copy whole
-  for promise in loose { rushed.add_demand(promise, sign: -1) }
-  Bumping { standing: loose.group_by(promise => promise.glaze), whole, rushed, loose }
+  var rushed = copy whole, last_deadlines = Map<Text, Int>()
+  for promise in loose {
+    rushed.add_demand(promise, sign: -1)
+    last_deadlines[promise.color] = promise.deadline
+  }
+
+  standing = loose.group_by(promise => promise.glaze)
+  Bumping { whole, rushed, loose, last_deadlines, standing }
 }
 
 fn Bumping.has_lost(self, id: Str, color: Str) -> Bool {
@@ -364,10 +370,11 @@ fn Bumping.promise(edit self, id: Str, panel: Panel) -> Map<Text, Text> {
   }
 
   var glazes = Map<Text, Text>()
-  for color, wanted in needs_in(
-    panel,
-    color => not panel.glazes.has(color) or @has_lost(id, color),
-  ) {
+  lacking = needs_in(panel, color => not panel.glazes.has(color) or @has_lost(id, color))
+  for color, wanted in lacking {
+    // Past the last panel that could be bumped, the choice is an ordinary one, left to `hand_out`.
+    if deadline > (@last_deadlines.get(color) else continue) { continue }
+
     // Nobody is bumped if there's room beside them.
     by_bumping = shelves.choose(@rushed.shelves[color], wanted, @rushed.yields) else continue
     at = shelves.choose(@whole.shelves[color], wanted, @whole.yields) else by_bumping

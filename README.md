@@ -2,10 +2,11 @@
 
 An HTTP service that runs the piecework queue of one zellige workshop. The master enters panels as
 nested motifs, and may give each a date. Cutters claim batches for the earliest date, and within that
-for the panel that's nearest to completion, sized for their own breakage. A checker counts the good
-pieces. Those are reserved for panels, and the rest are kept as leftovers for later ones. Setters are
-offered a panel once its whole kit exists, and a schedule shows which dates will be missed. Pieces
-that break after they're counted are written off, at no cost to their cutter.
+for the panel that's nearest to completion. A batch is sized for its cutter's breakage, and leaves the
+tiles that earlier dates need. A checker counts the good pieces. Those are reserved for panels, and the
+rest are kept as leftovers for later ones. Setters are offered a panel once its whole kit exists, and a
+schedule shows which dates will be missed. Pieces that break after they're counted are written off, at
+no cost to their cutter.
 
 ## Running it
 
@@ -87,8 +88,8 @@ only tested.
 - Every accepted piece is in just one panel, among the leftovers or in a write-off, under its own
   glaze batch. A panel's pieces of one color all come from one glaze batch, which is of that color.
 - A write-off is never changed or removed. Only the master or a panel's setter records one for it, and
-  never once it's set or canceled. That it names the panel that the pieces came from, and that the
-  list shows every one, oldest first, are only tested.
+  never once it's set or canceled. Only the master records one with no panel. That it names the panel
+  that the pieces came from, and that the list shows every one, oldest first, are only tested.
 - A write-off changes no cutter's pay, nor the batches and trades that their breakage comes from.
 - A new motif or panel has exactly the pieces that its stored design adds up to. Motifs, designs and
   a panel's needs never change. That the stored design is the one that was sent is only tested.
@@ -117,10 +118,12 @@ planning that takes too long (see the end of this page).
 - Canceling a panel turns all of its pieces into leftovers of their own glaze batch. Moving a color
   to another glaze batch does the same for that color. Either is refused only if the panel is with a
   setter, set or canceled.
-- A write-off takes exactly the pieces asked for, and the panel is left short of just those that the
-  leftovers can't replace. It's refused only if the panel is set or canceled, or hasn't that many
-  reserved. A setter keeps the panel exactly when it isn't left short. No other panel loses a piece
-  by it.
+- A panel's write-off takes exactly the pieces asked for, and the panel is left short of just those
+  that the leftovers can't replace. It's refused only if the panel is set or canceled, or hasn't that
+  many reserved. A setter keeps the panel exactly when the leftovers replace them all. No other panel
+  loses a piece by it.
+- Writing off leftovers is refused exactly when there aren't that many. It records just the pieces
+  asked for, and no panel loses a piece by it.
 - Planning never takes a piece from a panel, nor a glaze batch that the master chose or that the panel
   still has pieces from. That it gives a glaze batch only to a color that has none is checked on every
   call.
@@ -146,6 +149,9 @@ planning that takes too long (see the end of this page).
   order, which panels let go of one, which panel gets a spare piece, what a correction takes back,
   tile needs and the schedule. Random days of work are compared at every step with a plain model
   (src/model.tests) and with independent books (src/books.tests).
+- That a batch never takes tiles that earlier dates need, and that no change which chooses glaze
+  batches ends with a dated panel lacking one that it could have as a rush order. The random days
+  check both at every step.
 - That no other route gives pay away. Other workers get the same replies whether or not a cutter
   has been paid, and other cutters and setters do whatever rate the cutter earned at. A checker sees
   each batch's rate and count, so they can add up earnings. Timing isn't compared.
@@ -154,11 +160,24 @@ planning that takes too long (see the end of this page).
 - Who may use each route, races, crashes and retries.
 - Speed. test/full_workshop.stet runs the built server at its limits, and test/nearly_covered.stet
   with 10,000 glaze batches that each fall a tile short of a panel. test/dated_queue.stet gives a full
-  queue 500 dates. Measured by hand, with those dates and those glaze batches, a rush order took 0.53 s,
-  writing off a million pieces took 0.31 s, and the schedule took 0.09 s for 1,000 cutters.
+  queue 500 dates. Measured by hand, with those dates and those glaze batches, a rush order took 1.4 to
+  1.8 s, writing off a million pieces took 0.43 s, and the schedule took 0.09 s for 1,000 cutters.
 - Planning with many leftovers. They have no limit, and a change that plans for more than 2 s gets 422
   and saves nothing. Measured by hand, with no dates and 300,000 rows of leftovers in 1,500 used-up
   glaze batches, planning took 0.12 s while 475 of the largest panels waited for that color, and
   0.22 s if a panel let go, since glaze batches are then chosen twice. But where each batch's
   leftovers more than covered all but the last of a panel's 200 shapes, about 300 waiting panels
   reached the limit. Expect half as many to reach it when a panel lets go or a rush order gets tiles.
+- Planning when dated panels lose their glaze batches. If a panel has let go or a rush order has got
+  tiles, and a dated panel still has no glaze batch, the queue is gone through again, under the same
+  2 s. One more round settles a whole chain of panels that bump each other, and a last one finds that
+  nothing is left to do. Measured by hand, bumping 499 panels took 0.02 s with one kind of piece each.
+  With 200 kinds and 10,000 glaze batches it took up to 1.3 s. **With 200 kinds in 20 colors, out of
+  20,000 shapes, it reached the limit.** With that many shapes and no long chain, a rush order took
+  0.9 s. A chain needs another round each time that it moves an uncounted batch's pieces to a
+  different panel, so with the largest panels, expect two or three such moves to reach the limit. With
+  the leftovers above, expect a third to a fifth as many waiting panels to reach it if they have dates.
+  test/bumped_queue.stet runs the chain with 20 kinds. For 200, run this after `stet build`:
+
+      stet build slow/bumped_queue.stet -o tmp/bumped_queue
+      top=$PWD; (cd "$(mktemp -d)" && PROGRAM=$top/tmp/main PORT=8090 URL=http://127.0.0.1:8090 $top/tmp/bumped_queue)
